@@ -1,0 +1,151 @@
+// One visitor's search: which piece each date is waiting for, and what has come back so far.
+import ./schedules { Day, Piece, PieceId, Request, Results, Schedule }
+
+// A line of an answer, with the piece that fetched it.
+pub data Entry { schedule: Schedule, source: PieceId }
+
+pub type Slot = unplanned | awaiting(PieceId) | filled(Entry)
+
+// There's one slot for each requested date, so pieces that overlap or arrive twice can't repeat
+// one.
+pub type Search { pub readonly request: Request, pub readonly slots: List<Slot> }
+  claim @slots.size == @request.dates.last - @request.dates.first + 1
+  claim every at, slot in @slots {
+    if slot is :filled(entry) { entry.schedule.day == @request.dates.first + at }
+  }
+
+pub fn Search.new(take request: Request) -> Search {
+  claim result.request == old request
+  claim every slot in result.slots { slot is :unplanned }
+
+  day_count = request.dates.last - request.dates.first + 1
+  Search { request, slots: List.filled(day_count, Slot.unplanned) }
+}
+
+fn may_use(request: Request, piece: Piece) -> Bool {
+  piece.started >= request.fresh_since and piece.query == request.query
+}
+
+// The same rule for the claims, which are kept apart from the code that they judge.
+spec fn suits(piece: Piece, request: Request) -> Bool {
+  piece.query.route == request.query.route
+    and piece.query.filters == request.query.filters
+    and not (piece.started < request.fresh_since)
+}
+
+// Waits on the piece for each unplanned date that it has. Returns whether there were any.
+pub fn Search.join(edit self, piece: Piece) -> Bool {
+  claim @request == old @request
+  claim if result { suits(piece, @request) } else { @slots == old @slots }
+  claim every at, before in old @slots {
+    if before is :unplanned
+        and suits(piece, @request)
+        and piece.days.has(@request.dates.first + at) {
+      result and @slots[at] == :awaiting(piece.id)
+    } else {
+      @slots[at] == before
+    }
+  }
+
+  if not may_use(@request, piece) { return false }
+  var has_joined = false
+  for at in 0..@slots.size {
+    if @slots[at] is :unplanned and piece.days.has(@request.dates.first + at) {
+      @slots[at] = :awaiting(piece.id)
+      has_joined = true
+    }
+  }
+
+  has_joined
+}
+
+// Stops waiting on a piece that won't be delivered.
+pub fn Search.release(edit self, piece: PieceId) {
+  claim @request == old @request
+  claim every at, before in old @slots {
+    @slots[at] == if before == :awaiting(piece) { :unplanned } else { before }
+  }
+
+  for at in 0..@slots.size {
+    if @slots[at] == :awaiting(piece) { @slots[at] = :unplanned }
+  }
+}
+
+// Takes each missing date from the results, whichever piece it was waiting on.
+pub fn Search.fill(edit self, results: Results) {
+  claim @request == old @request
+  claim every at, before in old @slots {
+    @slots[at] == before
+      or (before is not :filled(_)
+        and suits(results.piece, @request)
+        and @slots[at] is :filled(entry)
+        and entry.source == results.piece.id
+        and results.schedules.has(entry.schedule))
+  }
+
+  claim if suits(results.piece, @request) {
+    every schedule in results.schedules {
+      if @request.dates.first <= schedule.day <= @request.dates.last {
+        @slots[schedule.day - @request.dates.first] is :filled(_)
+      }
+    }
+  }
+
+  if not may_use(@request, results.piece) { return }
+  for schedule in results.schedules {
+    at = schedule.day - @request.dates.first
+    if 0 <= at < @slots.size and @slots[at] is not :filled(_) {
+      @slots[at] = :filled(Entry { schedule, source: results.piece.id })
+    }
+  }
+}
+
+pub fn Search.has_gaps(self) -> Bool { @slots.any(slot => slot is :unplanned) }
+
+// Returns the dates that no piece is fetching for this search.
+pub fn Search.gaps(self) -> Set<Day> {
+  claim every at, slot in @slots {
+    result.has(@request.dates.first + at) == (slot is :unplanned)
+  }
+
+  claim every day in result { @request.dates.first <= day <= @request.dates.last }
+
+  var days = Set<Day>()
+  for at, slot in @slots {
+    if slot is :unplanned { days.add(@request.dates.first + at) }
+  }
+
+  days
+}
+
+pub fn Search.awaited_pieces(self) -> Set<PieceId> {
+  var pieces = Set<PieceId>()
+  for slot in @slots {
+    if slot is :awaiting(piece) { pieces.add(piece) }
+  }
+
+  pieces
+}
+
+// Returns the answer if every date has come.
+pub fn Search.complete_answer(self) -> List<Entry>? {
+  claim (result is not none) == every slot in @slots { slot is :filled(_) }
+  claim if result is some(entries) {
+    entries.size == @request.dates.last - @request.dates.first + 1 and every at, entry in entries {
+      entry.schedule.day == @request.dates.first + at and @slots[at] == :filled(entry)
+    }
+  }
+
+  var entries = List<Entry>()
+  for slot in @slots {
+    :filled(entry) = slot else return none
+    entries.push(entry)
+  }
+
+  entries
+}
+
+// Returns the dates that have come so far.
+pub fn Search.partial_answer(self) -> List<Entry> {
+  @slots.filter_map(slot => if slot is :filled(entry) { entry } else { none })
+}
