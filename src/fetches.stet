@@ -1,0 +1,74 @@
+// The calls that a server has underway, and the visitors who are registered for each.
+import ./schedules { Millis, Piece, PieceId, ServerId, VisitorId }
+
+// Only the visitor's deadline makes a registration lapse. If silence did, a bad network could get a
+// piece canceled while somebody still needed it.
+pub data Registration { server: ServerId, deadline: Millis }
+
+pub data Fetch { piece: Piece, registered: Map<VisitorId, Registration> }
+
+pub type Fetches { pub readonly underway: Map<PieceId, Fetch> }
+
+pub fn Fetches.new() -> Fetches { Fetches { underway: Map() } }
+
+pub spec fn Fetches.is_registered(self, id: PieceId, visitor: VisitorId) -> Bool {
+  @underway.get(id) is some(fetch) and fetch.registered.has(visitor)
+}
+
+// Whether the visitor is registered, and will still be waiting after this time.
+pub spec fn Fetches.is_needed_after(self, id: PieceId, visitor: VisitorId, now: Millis) -> Bool {
+  @underway.get(id) is some(fetch)
+    and fetch.registered.get(visitor) is some(registration)
+    and registration.deadline > now
+}
+
+pub fn Fetches.open(edit self, take fetch: Fetch) {
+  require not @underway.has(fetch.piece.id)
+
+  id = fetch.piece.id
+  @underway[id] = fetch
+}
+
+// Ends a fetch whoever is registered, because it was answered or is being handed over.
+pub fn Fetches.close(edit self, id: PieceId) -> Fetch? { @underway.swap_remove(id) }
+
+// Does nothing if the piece is no longer underway.
+pub fn Fetches.register(edit self, id: PieceId, visitor: VisitorId, registration: Registration) {
+  claim @is_registered(id, visitor) == (old @underway).has(id)
+  claim every piece: PieceId, other: VisitorId {
+    if (old self).is_registered(piece, other) { @is_registered(piece, other) }
+  }
+
+  edit fetch = @underway.get(id) else return
+  fetch.registered[visitor] = registration
+}
+
+// Returns the fetch to cancel, if nobody is left.
+pub fn Fetches.unregister(edit self, id: PieceId, visitor: VisitorId) -> Fetch? {
+  claim not @is_registered(id, visitor)
+  claim every piece: PieceId, other: VisitorId {
+    if other != visitor and (old self).is_registered(piece, other) { @is_registered(piece, other) }
+  }
+
+  claim (result is not none) == ((old @underway).has(id) and not @underway.has(id))
+  claim if result is some(fetch) { fetch.registered.is_empty() }
+  claim if @underway.get(id) is some(fetch) { not fetch.registered.is_empty() }
+
+  edit fetch = @underway.get(id) else return none
+  fetch.registered.swap_remove(visitor)
+  if fetch.registered.is_empty() { @underway.swap_remove(id) } else { none }
+}
+
+// Drops the visitors whose deadlines have passed. Returns the fetch to cancel, if nobody is left.
+pub fn Fetches.expire(edit self, id: PieceId, now: Millis) -> Fetch? {
+  claim every piece: PieceId, visitor: VisitorId {
+    if (old self).is_needed_after(piece, visitor, now) { @is_needed_after(piece, visitor, now) }
+  }
+
+  claim (result is not none) == ((old @underway).has(id) and not @underway.has(id))
+  claim if result is some(fetch) { fetch.registered.is_empty() }
+
+  edit fetch = @underway.get(id) else return none
+  fetch.registered.retain((_, registration) => registration.deadline > now)
+  if fetch.registered.is_empty() { @underway.swap_remove(id) } else { none }
+}
