@@ -100,6 +100,8 @@ pub fn Search.fill(edit self, results: Results) {
   }
 }
 
+pub fn Search.is_complete(self) -> Bool { @slots.all(slot => slot is :filled(_)) }
+
 pub fn Search.has_gaps(self) -> Bool { @slots.any(slot => slot is :unplanned) }
 
 // Returns the dates that no piece is fetching for this search.

@@ -1,0 +1,181 @@
+// The rules that a server follows for one route and set of filters.
+//
+// A search joins the pieces that the server has heard of, and waits for the server's turn to start
+// a piece for the remainder. The owner of a piece announces it, calls the airline and sends the
+// results to its subscribers.
+import ./fetches { Fetch, Fetches, Registration }
+import ./node { Node }
+import ./protocol { Answer, Message, Outcome, Status, Timer, pulse_interval }
+import ./schedules { Day, Millis, Piece, PieceId, Query, Request, Results, VisitorId }
+import ./search { Search }
+
+// The latest news of a piece, which may be this server's own.
+type Sighting { fetch: Frozen<Fetch>, status: Status, heard_at: Millis }
+
+// Results are kept a little while, for a subscription that's late or whose reply was lost.
+type Kept { results: Frozen<Results>, until: Millis }
+
+pub type Desk {
+  query: Query,
+  searches: Map<VisitorId, Search> = Map(),
+  needs_turn: List<VisitorId> = [],  // The searches that had gaps, some of which may have ended.
+  board: Map<PieceId, Sighting> = Map(),  // Oldest first, so a search joins what ends soonest.
+  fetches: Fetches,
+  kept: Map<PieceId, Kept> = Map(),
+  booked_turns: Set<Millis> = Set(),
+  is_pulsing: Bool = false,
+}
+
+pub fn Desk.new(query: Query) -> Desk { Desk { query, fetches: Fetches.new() } }
+
+// Whether the desk holds nothing that's worth remembering.
+pub fn Desk.is_idle(self) -> Bool { @searches.is_empty() and not @is_pulsing }
+
+pub fn Desk.arrive(edit self, edit node: Node, request: Request) {
+  @searches[request.visitor] = Search.new(request)
+  @plan(edit node, request.visitor)
+}
+
+pub fn Desk.receive(edit self, edit node: Node, message: Message) {
+  match message {
+    :notice(fetch, status) => @note(edit node, fetch, status)
+    :subscribe(id, visitors) => @accept_subscription(edit node, id, visitors)
+    :results(results) => @use_results(edit node, results)
+  }
+}
+
+pub fn Desk.wake(edit self, edit node: Node, timer: Timer) {
+  match timer {
+    :turn => @take_turn(edit node)
+    :pulse => @pulse(edit node)
+  }
+}
+
+// Handles the airline's reply to one of this server's calls.
+pub fn Desk.finish(edit self, edit node: Node, results: Frozen<Results>) {
+  id = results.piece.id
+  if @fetches.close(id) is some(fetch) {
+    subscribers = Set.of(fetch.registered.map((_, registration) => registration.server))
+    for server in subscribers {
+      if server != node.id { node.send(server, @query, :results(results)) }
+    }
+
+    @kept[id] = Kept { results, until: node.now + node.cluster.silence_limit() }
+    @announce(edit node, Fetch { piece: fetch.piece, registered: Map() }, :finished)
+  }
+
+  @use_results(edit node, results)
+}
+
+// Joins what's underway, and leaves the remainder for this server's turn.
+fn Desk.plan(edit self, edit node: Node, visitor: VisitorId) {
+  @join_known_pieces(edit node, visitor)
+  if @searches[visitor].has_gaps() {
+    @needs_turn.push(visitor)
+    @book_turn(edit node, node.now)
+  }
+}
+
+fn Desk.join_known_pieces(edit self, edit node: Node, visitor: VisitorId) {
+  edit search = @searches[visitor]
+  registration = Registration { server: node.id, deadline: search.request.deadline }
+  for id, sighting in @board {
+    if sighting.status is not :underway or not search.join(sighting.fetch.piece) { continue }
+    if id.owner == node.id {
+      @fetches.register(id, visitor, registration)
+    } else {
+      node.send(id.owner, @query, :subscribe(id, Map.of_pairs([(visitor, registration)])))
+    }
+
+    if not search.has_gaps() { break }
+  }
+}
+
+fn Desk.book_turn(edit self, edit node: Node, earliest: Millis) {
+  at = node.cluster.next_turn(node.id, earliest)
+  if @booked_turns.add(at) { node.wake(at, @query, :turn) }
+}
+
+fn Desk.take_turn(edit self, edit node: Node) {
+  @booked_turns.swap_remove(node.now)
+  for visitor in replace(edit @needs_turn, []) {
+    if not @searches.has(visitor) { continue }
+    @join_known_pieces(edit node, visitor)
+    gaps = @searches[visitor].gaps()
+    if not gaps.is_empty() {
+      @start(edit node, gaps)
+      @join_known_pieces(edit node, visitor)
+    }
+  }
+}
+
+fn Desk.start(edit self, edit node: Node, take days: Set<Day>) {
+  piece = Piece { id: node.new_piece_id(), query: @query, days, started: node.now }
+  fetch = Fetch { piece, registered: Map() }
+  node.call(fetch.piece)
+  @fetches.open(fetch)
+  @announce(edit node, fetch, :underway)
+}
+
+fn Desk.announce(edit self, edit node: Node, take fetch: Fetch, status: Status) {
+  frozen = Frozen.of(fetch)
+  node.broadcast(@query, :notice(frozen, status))
+  @note(edit node, frozen, status)
+}
+
+fn Desk.note(edit self, edit node: Node, fetch: Frozen<Fetch>, status: Status) {
+  id = fetch.piece.id
+
+  // A notice that was overtaken mustn't bring a piece back.
+  if @board.get(id) is some(known) and known.status is not :underway { return }
+  @board[id] = Sighting { fetch, status, heard_at: node.now }
+  @keep_pulsing(edit node)
+}
+
+fn Desk.accept_subscription(
+  edit self,
+  edit node: Node,
+  id: PieceId,
+  visitors: Map<VisitorId, Registration>,
+) {
+  for visitor, registration in visitors { @fetches.register(id, visitor, registration) }
+  if @kept.get(id) is some(kept) and not visitors.is_empty() {
+    node.send(visitors.value_at(0).server, @query, :results(kept.results))
+  }
+}
+
+fn Desk.use_results(edit self, edit node: Node, results: Results) {
+  @note(edit node, Frozen.of(Fetch { piece: results.piece, registered: Map() }), :finished)
+  var completed = List<VisitorId>()
+  for visitor, edit search in @searches {
+    search.fill(results)
+    if search.is_complete() { completed.push(visitor) }
+  }
+
+  for visitor in completed { @end(edit node, visitor, :complete) }
+}
+
+fn Desk.end(edit self, edit node: Node, visitor: VisitorId, outcome: Outcome) {
+  search = @searches.swap_remove(visitor) else return
+  entries = match outcome {
+    :complete => search.complete_answer() else panic("only a search with every date is complete")
+  }
+
+  node.answer(Answer { visitor, outcome, at: node.now, entries })
+}
+
+fn Desk.keep_pulsing(edit self, edit node: Node) {
+  if @is_pulsing { return }
+  @is_pulsing = true
+  node.wake(node.now + pulse_interval, @query, :pulse)
+}
+
+fn Desk.pulse(edit self, edit node: Node) {
+  @board.retain(
+    (_, sighting) => sighting.status is :underway
+      or node.now - sighting.heard_at <= node.cluster.silence_limit()
+  )
+  @kept.retain((_, kept) => node.now <= kept.until)
+  @is_pulsing = false
+  if not @board.is_empty() or not @kept.is_empty() { @keep_pulsing(edit node) }
+}

@@ -1,0 +1,39 @@
+// A server's identity, clock and outbox. The rules reach the world only through this.
+import ./protocol { Action, Answer, Cluster, Message, Timer }
+import ./schedules { Millis, Piece, PieceId, Query, ServerId }
+
+pub type Node {
+  pub readonly id: ServerId,
+  pub readonly boot: Int,
+  pub readonly cluster: Cluster,
+  pub now: Millis = 0,
+  pieces_started: Int = 0,
+  outbox: List<Action> = [],
+}
+
+pub fn Node.new(id: ServerId, boot: Int, cluster: Cluster) -> Node { Node { id, boot, cluster } }
+
+pub fn Node.new_piece_id(edit self) -> PieceId {
+  @pieces_started += 1
+  PieceId { owner: @id, boot: @boot, serial: @pieces_started }
+}
+
+pub fn Node.send(edit self, to: ServerId, query: Query, take message: Message) {
+  @outbox.push(:send(to, query, message))
+}
+
+pub fn Node.broadcast(edit self, query: Query, message: Message) {
+  for peer in 1..=@cluster.servers {
+    if peer != @id { @send(peer, query, message) }
+  }
+}
+
+pub fn Node.call(edit self, piece: Piece) { @outbox.push(:call(piece)) }
+
+pub fn Node.wake(edit self, at: Millis, query: Query, timer: Timer) {
+  @outbox.push(:wake(at, query, timer))
+}
+
+pub fn Node.answer(edit self, take answer: Answer) { @outbox.push(:answer(answer)) }
+
+pub fn Node.take_actions(edit self) -> List<Action> { replace(edit @outbox, []) }

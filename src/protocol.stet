@@ -1,0 +1,53 @@
+// What servers say to each other, and what they ask of the world around them.
+import ./fetches { Fetch, Registration }
+import ./schedules { Millis, Piece, PieceId, Query, Results, ServerId, VisitorId }
+import ./search { Entry }
+
+// How often an owner repeats its notices, and a subscriber its subscriptions.
+pub const pulse_interval: Millis = 250
+
+// What every server knows of the cluster. A fault may break the bounds on time, which costs calls
+// and time but never makes an answer wrong.
+pub data Cluster { servers: ServerId, max_delay: Millis, max_call_time: Millis }
+
+// Servers take turns to start calls. A turn is longer than the network's delay, so each server has
+// heard of the others' pieces before it starts its own.
+pub fn Cluster.next_turn(self, server: ServerId, earliest: Millis) -> Millis {
+  require @max_delay >= 0
+  claim earliest <= result < earliest + @servers * (@max_delay + 1)
+
+  turn_length = @max_delay + 1
+  earliest + ((server - 1) * turn_length - earliest).floor_mod(@servers * turn_length)
+}
+
+// How long a piece goes without news before it's given up, which allows for two lost notices.
+pub fn Cluster.silence_limit(self) -> Millis { 3 * pulse_interval + @max_delay }
+
+pub type Status = underway | finished
+
+// Each message can be lost, repeated or overtaken. The large parts are frozen, since they go to
+// many servers.
+pub type Message =
+  | notice(Frozen<Fetch>, Status)
+  | subscribe(PieceId, Map<VisitorId, Registration>)
+  | results(Frozen<Results>)
+
+pub type Timer = turn | pulse
+
+pub table Outcome | text: Str {
+  complete        | "complete"
+}
+
+pub data Answer { visitor: VisitorId, outcome: Outcome, at: Millis, entries: List<Entry> = [] }
+
+pub type Action =
+  | send(to: ServerId, query: Query, message: Message)
+  | call(Piece)
+  | wake(at: Millis, query: Query, timer: Timer)
+  | answer(Answer)
+
+test "each server's turn comes a network delay after the one before" {
+  cluster = Cluster { servers: 3, max_delay: 9, max_call_time: 0 }
+  expect [1, 2, 3].map(server => cluster.next_turn(server, 0)) == [0, 10, 20]
+  expect [1, 2, 3].map(server => cluster.next_turn(server, 11)) == [30, 40, 20]
+}

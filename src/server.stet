@@ -1,0 +1,37 @@
+// One web server: events go in, and actions come out. It has a desk for each query that's active.
+import ./desk { Desk }
+import ./node { Node }
+import ./protocol { Action, Cluster, Message, Timer }
+import ./schedules { Millis, Query, Request, Results, ServerId }
+
+pub type Input =
+  | arrive(Request)
+  | message(Query, Message)
+  | reply(Frozen<Results>)
+  | timer(Query, Timer)
+
+pub type Server { node: Node, desks: Map<Query, Desk> = Map() }
+
+pub fn Server.new(id: ServerId, boot: Int, cluster: Cluster) -> Server {
+  Server { node: Node.new(id, boot, cluster) }
+}
+
+pub fn Server.handle(edit self, now: Millis, input: Input) -> List<Action> {
+  query = match input {
+    :arrive(request) => request.query
+    :reply(results) => results.piece.query
+    :message(about, _) | :timer(about, _) => about
+  }
+
+  @node.now = now
+  edit desk = @desks.get_or_insert_by(query, () => Desk.new(query))
+  match input {
+    :arrive(request) => desk.arrive(edit @node, request)
+    :message(_, message) => desk.receive(edit @node, message)
+    :reply(results) => desk.finish(edit @node, results)
+    :timer(_, timer) => desk.wake(edit @node, timer)
+  }
+
+  if desk.is_idle() { @desks.swap_remove(query) }
+  @node.take_actions()
+}
