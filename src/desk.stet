@@ -12,6 +12,8 @@ import ./search { Search }
 // The latest news of a piece, which may be this server's own.
 type Sighting { fetch: Frozen<Fetch>, status: Status, heard_at: Millis }
 
+fn Sighting.is_lost(self) -> Bool { @status is :canceled }
+
 // Results are kept a little while, for a subscription that's late or whose reply was lost.
 type Kept { results: Frozen<Results>, until: Millis }
 
@@ -28,18 +30,47 @@ pub type Desk {
 
 pub fn Desk.new(query: Query) -> Desk { Desk { query, fetches: Fetches.new() } }
 
+spec fn others_stay_registered(before: Fetches, after: Fetches, leaver: VisitorId) -> Bool {
+  every id: PieceId, other: VisitorId {
+    if other != leaver and before.is_registered(id, other) { after.is_registered(id, other) }
+  }
+}
+
 // Whether the desk holds nothing that's worth remembering.
 pub fn Desk.is_idle(self) -> Bool { @searches.is_empty() and not @is_pulsing }
 
 pub fn Desk.arrive(edit self, edit node: Node, request: Request) {
   @searches[request.visitor] = Search.new(request)
+  node.wake(request.deadline, @query, :deadline(request.visitor))
   @plan(edit node, request.visitor)
+}
+
+// Ends a search for any reason, unless it has already ended.
+pub fn Desk.end(edit self, edit node: Node, visitor: VisitorId, outcome: Outcome) {
+  claim others_stay_registered(old @fetches, @fetches, visitor)
+
+  search = @searches.swap_remove(visitor) else return
+  entries = match outcome {
+    :complete => search.complete_answer() else panic("only a search with every date is complete")
+    :timed_out => search.partial_answer()
+    :left => []
+  }
+
+  node.answer(Answer { visitor, outcome, at: node.now, entries })
+  for id in search.joined {
+    if id.owner == node.id {
+      @unregister(edit node, id, visitor)
+    } else if @board.get(id)?.status == :underway {
+      node.send(id.owner, @query, :unsubscribe(id, visitor))
+    }
+  }
 }
 
 pub fn Desk.receive(edit self, edit node: Node, message: Message) {
   match message {
     :notice(fetch, status) => @note(edit node, fetch, status)
     :subscribe(id, visitors) => @accept_subscription(edit node, id, visitors)
+    :unsubscribe(id, visitor) => @unregister(edit node, id, visitor)
     :results(results) => @use_results(edit node, results)
   }
 }
@@ -48,6 +79,7 @@ pub fn Desk.wake(edit self, edit node: Node, timer: Timer) {
   match timer {
     :turn => @take_turn(edit node)
     :pulse => @pulse(edit node)
+    :deadline(visitor) => @end(edit node, visitor, :timed_out)
   }
 }
 
@@ -97,7 +129,10 @@ fn Desk.book_turn(edit self, edit node: Node, earliest: Millis) {
 }
 
 fn Desk.take_turn(edit self, edit node: Node) {
-  @booked_turns.swap_remove(node.now)
+  for id, visitors in @waiters() {
+    if @board[id].is_lost() { @recover(edit node, id, visitors) }
+  }
+
   for visitor in replace(edit @needs_turn, []) {
     if not @searches.has(visitor) { continue }
     @join_known_pieces(edit node, visitor)
@@ -106,6 +141,26 @@ fn Desk.take_turn(edit self, edit node: Node) {
       @start(edit node, gaps)
       @join_known_pieces(edit node, visitor)
     }
+  }
+
+  @booked_turns.swap_remove(node.now)
+}
+
+// Returns this server's visitors, by the pieces that they're waiting on.
+fn Desk.waiters(self) -> Map<PieceId, List<VisitorId>> {
+  var waiters = Map<PieceId, List<VisitorId>>()
+  for visitor, search in @searches {
+    for id in search.awaited_pieces() { waiters.get_or_insert(id, []).push(visitor) }
+  }
+
+  waiters
+}
+
+// Finds other pieces for the visitors who were waiting on a lost one.
+fn Desk.recover(edit self, edit node: Node, id: PieceId, stranded: [VisitorId]) {
+  for visitor in stranded {
+    @searches[visitor].release(id)
+    @plan(edit node, visitor)
   }
 }
 
@@ -129,6 +184,7 @@ fn Desk.note(edit self, edit node: Node, fetch: Frozen<Fetch>, status: Status) {
   // A notice that was overtaken mustn't bring a piece back.
   if @board.get(id) is some(known) and known.status is not :underway { return }
   @board[id] = Sighting { fetch, status, heard_at: node.now }
+  if @board[id].is_lost() { @book_turn(edit node, node.now) }
   @keep_pulsing(edit node)
 }
 
@@ -155,13 +211,17 @@ fn Desk.use_results(edit self, edit node: Node, results: Results) {
   for visitor in completed { @end(edit node, visitor, :complete) }
 }
 
-fn Desk.end(edit self, edit node: Node, visitor: VisitorId, outcome: Outcome) {
-  search = @searches.swap_remove(visitor) else return
-  entries = match outcome {
-    :complete => search.complete_answer() else panic("only a search with every date is complete")
-  }
+fn Desk.unregister(edit self, edit node: Node, id: PieceId, visitor: VisitorId) {
+  claim others_stay_registered(old @fetches, @fetches, visitor)
 
-  node.answer(Answer { visitor, outcome, at: node.now, entries })
+  if @fetches.unregister(id, visitor) is some(unneeded) { @cancel(edit node, unneeded) }
+}
+
+fn Desk.cancel(edit self, edit node: Node, fetch: Fetch) {
+  proved require fetch.registered.is_empty()
+
+  node.cancel(fetch)
+  @announce(edit node, fetch, :canceled)
 }
 
 fn Desk.keep_pulsing(edit self, edit node: Node) {
@@ -170,9 +230,24 @@ fn Desk.keep_pulsing(edit self, edit node: Node) {
   node.wake(node.now + pulse_interval, @query, :pulse)
 }
 
+fn Desk.expire_registrations(edit self, edit node: Node, now: Millis) {
+  claim every id: PieceId, visitor: VisitorId {
+    if (old @fetches).is_needed_after(id, visitor, now) {
+      @fetches.is_needed_after(id, visitor, now)
+    }
+  }
+
+  for id in @fetches.underway.keys() {
+    if @fetches.expire(id, now) is some(unneeded) { @cancel(edit node, unneeded) }
+  }
+}
+
 fn Desk.pulse(edit self, edit node: Node) {
+  @expire_registrations(edit node, node.now)
+  waiters = @waiters()
   @board.retain(
-    (_, sighting) => sighting.status is :underway
+    (id, sighting) => waiters.has(id)
+      or sighting.status is :underway
       or node.now - sighting.heard_at <= node.cluster.silence_limit()
   )
   @kept.retain((_, kept) => node.now <= kept.until)

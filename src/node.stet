@@ -1,4 +1,5 @@
 // A server's identity, clock and outbox. The rules reach the world only through this.
+import ./fetches { Fetch }
 import ./protocol { Action, Answer, Cluster, Message, Timer }
 import ./schedules { Millis, Piece, PieceId, Query, ServerId }
 
@@ -29,6 +30,13 @@ pub fn Node.broadcast(edit self, query: Query, message: Message) {
 }
 
 pub fn Node.call(edit self, piece: Piece) { @outbox.push(:call(piece)) }
+
+// This is the only way to cancel a call.
+pub fn Node.cancel(edit self, fetch: Fetch) {
+  proved require fetch.registered.is_empty()
+
+  @outbox.push(:cancel(fetch.piece.id))
+}
 
 pub fn Node.wake(edit self, at: Millis, query: Query, timer: Timer) {
   @outbox.push(:wake(at, query, timer))

@@ -23,19 +23,22 @@ pub fn Cluster.next_turn(self, server: ServerId, earliest: Millis) -> Millis {
 // How long a piece goes without news before it's given up, which allows for two lost notices.
 pub fn Cluster.silence_limit(self) -> Millis { 3 * pulse_interval + @max_delay }
 
-pub type Status = underway | finished
+pub type Status = underway | finished | canceled
 
 // Each message can be lost, repeated or overtaken. The large parts are frozen, since they go to
 // many servers.
 pub type Message =
   | notice(Frozen<Fetch>, Status)
   | subscribe(PieceId, Map<VisitorId, Registration>)
+  | unsubscribe(PieceId, VisitorId)
   | results(Frozen<Results>)
 
-pub type Timer = turn | pulse
+pub type Timer = turn | pulse | deadline(VisitorId)
 
 pub table Outcome | text: Str {
   complete        | "complete"
+  timed_out       | "timed out"
+  left            | "left"
 }
 
 pub data Answer { visitor: VisitorId, outcome: Outcome, at: Millis, entries: List<Entry> = [] }
@@ -43,6 +46,7 @@ pub data Answer { visitor: VisitorId, outcome: Outcome, at: Millis, entries: Lis
 pub type Action =
   | send(to: ServerId, query: Query, message: Message)
   | call(Piece)
+  | cancel(PieceId)
   | wake(at: Millis, query: Query, timer: Timer)
   | answer(Answer)
 

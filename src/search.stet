@@ -8,7 +8,11 @@ pub type Slot = unplanned | awaiting(PieceId) | filled(Entry)
 
 // There's one slot for each requested date, so pieces that overlap or arrive twice can't repeat
 // one.
-pub type Search { pub readonly request: Request, pub readonly slots: List<Slot> }
+pub type Search {
+  pub readonly request: Request,
+  pub readonly slots: List<Slot>,
+  pub readonly joined: Set<PieceId> = Set(),  // The pieces whose owners should hear when it ends.
+}
   claim @slots.size == @request.dates.last - @request.dates.first + 1
   claim every at, slot in @slots {
     if slot is :filled(entry) { entry.schedule.day == @request.dates.first + at }
@@ -56,6 +60,7 @@ pub fn Search.join(edit self, piece: Piece) -> Bool {
     }
   }
 
+  if has_joined { @joined.add(piece.id) }
   has_joined
 }
 

@@ -2,10 +2,11 @@
 import ./desk { Desk }
 import ./node { Node }
 import ./protocol { Action, Cluster, Message, Timer }
-import ./schedules { Millis, Query, Request, Results, ServerId }
+import ./schedules { Millis, Query, Request, Results, ServerId, VisitorId }
 
 pub type Input =
   | arrive(Request)
+  | leave(Query, VisitorId)
   | message(Query, Message)
   | reply(Frozen<Results>)
   | timer(Query, Timer)
@@ -20,13 +21,14 @@ pub fn Server.handle(edit self, now: Millis, input: Input) -> List<Action> {
   query = match input {
     :arrive(request) => request.query
     :reply(results) => results.piece.query
-    :message(about, _) | :timer(about, _) => about
+    :leave(about, _) | :message(about, _) | :timer(about, _) => about
   }
 
   @node.now = now
   edit desk = @desks.get_or_insert_by(query, () => Desk.new(query))
   match input {
     :arrive(request) => desk.arrive(edit @node, request)
+    :leave(_, visitor) => desk.end(edit @node, visitor, :left)
     :message(_, message) => desk.receive(edit @node, message)
     :reply(results) => desk.finish(edit @node, results)
     :timer(_, timer) => desk.wake(edit @node, timer)

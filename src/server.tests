@@ -61,3 +61,40 @@ test "a subscription that crosses the end of its piece still gets the results" {
   _ = second.hear(2005, first.get_reply(2000, piece))
   expect answered_days(second.hear(2010, first.hear(2005, subscription))) == [2, 3]
 }
+
+fn Server.leave(edit self, now: Millis, visitor: Int) -> List<Action> {
+  @handle(now, :leave(economy(), VisitorId(visitor)))
+}
+
+fn has_cancel(actions: [Action]) -> Bool { actions.any(action => action is :cancel(_)) }
+
+test "an owner whose visitor leaves finishes the piece for a subscriber" {
+  var (first, second, piece) = one_piece_underway()
+  _ = first.hear(8, second.handle(6, :arrive(request(2, 3, visitor: 2))))
+  expect not has_cancel(first.leave(100, 1))
+  expect answered_days(second.hear(2005, first.get_reply(2000, piece))) == [2, 3]
+}
+
+test "the last visitor to leave cancels the piece, from any server" {
+  var (first, second, _) = one_piece_underway()
+  _ = first.hear(8, second.handle(6, :arrive(request(2, 3, visitor: 2))))
+  _ = first.leave(100, 1)
+  expect has_cancel(first.hear(205, second.leave(200, 2)))
+}
+
+test "a subscription that crosses a cancellation gets a call for its own dates" {
+  var (first, second, _) = one_piece_underway()
+  _ = second.handle(99, :arrive(request(2, 3, visitor: 2)))
+  _ = second.hear(105, first.leave(100, 1))
+  expect calls(second.turn(110)).map(piece => piece.days.keys()) == [[2, 3]]
+}
+
+test "a deadline ends a search with the dates that have come" {
+  var (first, _, piece) = one_piece_underway()
+  _ = first.handle(6, :arrive(request(3, 5, visitor: 2)))
+  _ = first.turn(20)
+  _ = first.get_reply(2000, piece)
+  ended = first.handle(10_000, :timer(economy(), :deadline(VisitorId(2))))
+  expect answered_days(ended) == [3]
+  expect has_cancel(ended)
+}
