@@ -2,7 +2,8 @@
 //
 // A search joins the pieces that the server has heard of, and waits for the server's turn to start
 // a piece for the remainder. The owner of a piece announces it, calls the airline and sends the
-// results to its subscribers.
+// results to its subscribers. If the owner gives up or falls silent, the first waiting server to
+// have a turn takes the piece over, along with its registered visitors.
 import ./fetches { Fetch, Fetches, Registration }
 import ./node { Node }
 import ./protocol { Answer, Message, Outcome, Status, Timer, pulse_interval }
@@ -12,7 +13,16 @@ import ./search { Search }
 // The latest news of a piece, which may be this server's own.
 type Sighting { fetch: Frozen<Fetch>, status: Status, heard_at: Millis }
 
-fn Sighting.is_lost(self) -> Bool { @status is :canceled }
+fn Sighting.is_silent(self, node: Node) -> Bool {
+  node.now - @heard_at > node.cluster.silence_limit()
+}
+
+fn Sighting.is_joinable(self, node: Node) -> Bool { @status is :underway and not @is_silent(node) }
+
+// Whether it's no use waiting for the piece. A finished one's results may still be on their way.
+fn Sighting.is_lost(self, node: Node) -> Bool {
+  @status is :canceled | :abandoned or @is_silent(node)
+}
 
 // Results are kept a little while, for a subscription that's late or whose reply was lost.
 type Kept { results: Frozen<Results>, until: Millis }
@@ -53,7 +63,7 @@ pub fn Desk.end(edit self, edit node: Node, visitor: VisitorId, outcome: Outcome
   entries = match outcome {
     :complete => search.complete_answer() else panic("only a search with every date is complete")
     :timed_out => search.partial_answer()
-    :left => []
+    :left | :server_quit => []
   }
 
   node.answer(Answer { visitor, outcome, at: node.now, entries })
@@ -68,7 +78,10 @@ pub fn Desk.end(edit self, edit node: Node, visitor: VisitorId, outcome: Outcome
 
 pub fn Desk.receive(edit self, edit node: Node, message: Message) {
   match message {
-    :notice(fetch, status) => @note(edit node, fetch, status)
+    :notice(fetch, status) => {
+      @note(edit node, fetch, status)
+      if status is :underway { @withdraw_absent_visitors(edit node, fetch) }
+    }
     :subscribe(id, visitors) => @accept_subscription(edit node, id, visitors)
     :unsubscribe(id, visitor) => @unregister(edit node, id, visitor)
     :results(results) => @use_results(edit node, results)
@@ -99,6 +112,11 @@ pub fn Desk.finish(edit self, edit node: Node, results: Frozen<Results>) {
   @use_results(edit node, results)
 }
 
+pub fn Desk.quit(edit self, edit node: Node) {
+  for visitor in @searches.keys() { @end(edit node, visitor, :server_quit) }
+  for id in @fetches.underway.keys() { @abandon(edit node, id) }
+}
+
 // Joins what's underway, and leaves the remainder for this server's turn.
 fn Desk.plan(edit self, edit node: Node, visitor: VisitorId) {
   @join_known_pieces(edit node, visitor)
@@ -110,16 +128,30 @@ fn Desk.plan(edit self, edit node: Node, visitor: VisitorId) {
 
 fn Desk.join_known_pieces(edit self, edit node: Node, visitor: VisitorId) {
   edit search = @searches[visitor]
-  registration = Registration { server: node.id, deadline: search.request.deadline }
+  var joined = List<PieceId>()
+  if not search.has_gaps() { return }
   for id, sighting in @board {
-    if sighting.status is not :underway or not search.join(sighting.fetch.piece) { continue }
-    if id.owner == node.id {
-      @fetches.register(id, visitor, registration)
-    } else {
-      node.send(id.owner, @query, :subscribe(id, Map.of_pairs([(visitor, registration)])))
+    if sighting.is_joinable(node) and search.join(sighting.fetch.piece) {
+      joined.push(id)
+      if not search.has_gaps() { break }
     }
+  }
 
-    if not search.has_gaps() { break }
+  for id in joined { @subscribe(edit node, id, [visitor]) }
+}
+
+fn Desk.subscribe(edit self, edit node: Node, id: PieceId, visitors: [VisitorId]) {
+  registrations = Map.of(
+    visitors,
+    visitor => (
+      visitor,
+      Registration { server: node.id, deadline: @searches[visitor].request.deadline },
+    ),
+  )
+  if id.owner == node.id {
+    @accept_subscription(edit node, id, registrations)
+  } else {
+    node.send(id.owner, @query, :subscribe(id, registrations))
   }
 }
 
@@ -130,7 +162,7 @@ fn Desk.book_turn(edit self, edit node: Node, earliest: Millis) {
 
 fn Desk.take_turn(edit self, edit node: Node) {
   for id, visitors in @waiters() {
-    if @board[id].is_lost() { @recover(edit node, id, visitors) }
+    if @board[id].is_lost(node) { @recover(edit node, id, visitors) }
   }
 
   for visitor in replace(edit @needs_turn, []) {
@@ -138,8 +170,17 @@ fn Desk.take_turn(edit self, edit node: Node) {
     @join_known_pieces(edit node, visitor)
     gaps = @searches[visitor].gaps()
     if not gaps.is_empty() {
-      @start(edit node, gaps)
+      @start(edit node, gaps, Map(), replaces: none)
       @join_known_pieces(edit node, visitor)
+    }
+  }
+
+  // This comes last, so that every other server has a turn to take an overdue piece before this one
+  // tries again. It may be this server's own link to the airline that's broken.
+  for id in @fetches.underway.keys() {
+    if node.now - @fetches.underway[id].piece.started >= node.cluster.call_timeout() {
+      @abandon(edit node, id)
+      @book_turn(edit node, node.now + 1)
     }
   }
 
@@ -156,20 +197,41 @@ fn Desk.waiters(self) -> Map<PieceId, List<VisitorId>> {
   waiters
 }
 
-// Finds other pieces for the visitors who were waiting on a lost one.
+// Finds other pieces for the visitors who were waiting on a lost one, or else takes it over.
 fn Desk.recover(edit self, edit node: Node, id: PieceId, stranded: [VisitorId]) {
   for visitor in stranded {
     @searches[visitor].release(id)
     @plan(edit node, visitor)
   }
+
+  // The other subscribers of a finished or canceled piece don't need it fetched again.
+  Sighting { fetch: lost, status, .. } = @board[id]
+  if status is :finished | :canceled { return }
+  if stranded.any(visitor => @searches[visitor].gaps().has_any(lost.piece.days)) {
+    // This server's own visitors register as they join, later in this turn.
+    inherited = lost.registered.filter((_, registration) => registration.server != node.id)
+    @start(edit node, lost.piece.days, inherited, replaces: id)
+  }
 }
 
-fn Desk.start(edit self, edit node: Node, take days: Set<Day>) {
-  piece = Piece { id: node.new_piece_id(), query: @query, days, started: node.now }
-  fetch = Fetch { piece, registered: Map() }
+fn Desk.start(
+  edit self,
+  edit node: Node,
+  take days: Set<Day>,
+  take registered: Map<VisitorId, Registration>,
+  replaces: PieceId?,
+) {
+  piece = Piece { id: node.new_piece_id(), query: @query, days, started: node.now, replaces }
+  fetch = Fetch { piece, registered }
   node.call(fetch.piece)
+  @book_turn(edit node, node.now + node.cluster.call_timeout())
   @fetches.open(fetch)
   @announce(edit node, fetch, :underway)
+}
+
+fn Desk.abandon(edit self, edit node: Node, id: PieceId) {
+  fetch = @fetches.close(id) else panic("only a piece that's underway is abandoned")
+  @announce(edit node, fetch, :abandoned)
 }
 
 fn Desk.announce(edit self, edit node: Node, take fetch: Fetch, status: Status) {
@@ -184,8 +246,19 @@ fn Desk.note(edit self, edit node: Node, fetch: Frozen<Fetch>, status: Status) {
   // A notice that was overtaken mustn't bring a piece back.
   if @board.get(id) is some(known) and known.status is not :underway { return }
   @board[id] = Sighting { fetch, status, heard_at: node.now }
-  if @board[id].is_lost() { @book_turn(edit node, node.now) }
+  if @board[id].is_lost(node) { @book_turn(edit node, node.now) }
   @keep_pulsing(edit node)
+}
+
+// Corrects an owner that still lists visitors who have gone, as it may after a lost message, a
+// takeover or this server's restart.
+fn Desk.withdraw_absent_visitors(self, edit node: Node, fetch: Fetch) {
+  id = fetch.piece.id
+  for visitor, registration in fetch.registered {
+    if registration.server == node.id and not @searches.has(visitor) {
+      node.send(id.owner, @query, :unsubscribe(id, visitor))
+    }
+  }
 }
 
 fn Desk.accept_subscription(
@@ -242,14 +315,21 @@ fn Desk.expire_registrations(edit self, edit node: Node, now: Millis) {
   }
 }
 
+// Repeats whatever the network may have lost, and looks for owners that have fallen silent.
 fn Desk.pulse(edit self, edit node: Node) {
   @expire_registrations(edit node, node.now)
+  for fetch in @fetches.underway.values() { @announce(edit node, fetch, :underway) }
+
   waiters = @waiters()
-  @board.retain(
-    (id, sighting) => waiters.has(id)
-      or sighting.status is :underway
-      or node.now - sighting.heard_at <= node.cluster.silence_limit()
-  )
+  for id, visitors in waiters {
+    if @board[id].is_lost(node) {
+      @book_turn(edit node, node.now)
+    } else if id.owner != node.id {
+      @subscribe(edit node, id, visitors)
+    }
+  }
+
+  @board.retain((id, sighting) => waiters.has(id) or not sighting.is_silent(node))
   @kept.retain((_, kept) => node.now <= kept.until)
   @is_pulsing = false
   if not @board.is_empty() or not @kept.is_empty() { @keep_pulsing(edit node) }

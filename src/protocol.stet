@@ -23,7 +23,11 @@ pub fn Cluster.next_turn(self, server: ServerId, earliest: Millis) -> Millis {
 // How long a piece goes without news before it's given up, which allows for two lost notices.
 pub fn Cluster.silence_limit(self) -> Millis { 3 * pulse_interval + @max_delay }
 
-pub type Status = underway | finished | canceled
+// How long after a call its reply is certainly overdue.
+pub fn Cluster.call_timeout(self) -> Millis { @max_call_time + 2 * @max_delay + 1 }
+
+// An abandoned piece is still needed, but its owner has quit or had no reply from the airline.
+pub type Status = underway | finished | canceled | abandoned
 
 // Each message can be lost, repeated or overtaken. The large parts are frozen, since they go to
 // many servers.
@@ -39,6 +43,7 @@ pub table Outcome | text: Str {
   complete        | "complete"
   timed_out       | "timed out"
   left            | "left"
+  server_quit     | "server quit"
 }
 
 pub data Answer { visitor: VisitorId, outcome: Outcome, at: Millis, entries: List<Entry> = [] }

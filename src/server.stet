@@ -18,6 +18,8 @@ pub fn Server.new(id: ServerId, boot: Int, cluster: Cluster) -> Server {
 }
 
 pub fn Server.handle(edit self, now: Millis, input: Input) -> List<Action> {
+  // A reply to an earlier boot's call has no connection to arrive on.
+  if input is :reply(results) and results.piece.id.boot != @node.boot { return [] }
   query = match input {
     :arrive(request) => request.query
     :reply(results) => results.piece.query
@@ -35,5 +37,12 @@ pub fn Server.handle(edit self, now: Millis, input: Input) -> List<Action> {
   }
 
   if desk.is_idle() { @desks.swap_remove(query) }
+  @node.take_actions()
+}
+
+// Shuts down in good order, ending its visitors' searches and handing over its pieces.
+pub fn Server.quit(take self, now: Millis) -> List<Action> {
+  @node.now = now
+  for _, edit desk in @desks { desk.quit(edit @node) }
   @node.take_actions()
 }

@@ -57,6 +57,7 @@ test "a second server subscribes to the overlap, and calls for just the remainde
 
 test "a subscription that crosses the end of its piece still gets the results" {
   var (first, second, piece) = one_piece_underway()
+  _ = second.hear(1755, first.pulse(1750))
   subscription = second.handle(1999, :arrive(request(2, 3, visitor: 2)))
   _ = second.hear(2005, first.get_reply(2000, piece))
   expect answered_days(second.hear(2010, first.hear(2005, subscription))) == [2, 3]
@@ -97,4 +98,58 @@ test "a deadline ends a search with the dates that have come" {
   ended = first.handle(10_000, :timer(economy(), :deadline(VisitorId(2))))
   expect answered_days(ended) == [3]
   expect has_cancel(ended)
+}
+
+fn Server.pulse(edit self, now: Millis) -> List<Action> { @handle(now, :timer(economy(), :pulse)) }
+
+test "a subscriber takes over from a silent owner, but not before the limit" {
+  var (_, second, piece) = one_piece_underway()
+  _ = second.handle(6, :arrive(request(2, 3, visitor: 2)))
+  expect calls(second.turn(750)).is_empty()
+  expect calls(second.turn(770)).map(heir => (heir.replaces, heir.days.keys()))
+    == [(some(piece.id), [1, 2, 3])]
+}
+
+test "an heir's visitor leaving doesn't cancel the piece for one that it inherited" {
+  var (first, second, _) = one_piece_underway()
+  _ = first.hear(8, second.handle(6, :arrive(request(2, 3, visitor: 2))))
+
+  // The airline never replies, so the first server gives up while its visitor is still waiting.
+  _ = first.pulse(2000)
+  _ = second.hear(2025, first.turn(2020))
+  expect calls(second.turn(2030)).size == 1
+  expect not has_cancel(second.leave(2031, 2))
+}
+
+test "a server that quits hands over at once, and its old notices can't undo that" {
+  var (first, second, _) = one_piece_underway()
+  _ = first.hear(8, second.handle(6, :arrive(request(2, 3, visitor: 2))))
+  overtaken = first.pulse(250)
+  farewell = first.quit(251)
+  expect not has_cancel(farewell)
+  _ = second.hear(255, farewell)
+  _ = second.hear(259, overtaken)
+  expect calls(second.turn(270)).size == 1
+}
+
+test "lost results are sent again, with no new call" {
+  var (first, second, piece) = one_piece_underway()
+  _ = first.hear(8, second.handle(6, :arrive(request(2, 3, visitor: 2))))
+  _ = first.get_reply(200, piece)
+  expect answered_days(second.hear(265, first.hear(260, second.pulse(255)))) == [2, 3]
+}
+
+test "a lost unsubscription is repeated when the owner next lists the visitor" {
+  var (first, second, _) = one_piece_underway()
+  _ = first.hear(8, second.handle(6, :arrive(request(2, 3, visitor: 2))))
+  _ = first.leave(100, 1)
+  _ = second.leave(200, 2)
+  expect has_cancel(first.hear(260, second.hear(255, first.pulse(250))))
+}
+
+test "a restarted server ignores the reply to a call from before" {
+  (_, _, piece) = one_piece_underway()
+  var restarted = Server(1, 1, cluster)
+  _ = restarted.handle(1000, :arrive(request(1, 3, visitor: 2)))
+  expect restarted.get_reply(2000, piece).is_empty()
 }
