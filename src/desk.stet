@@ -63,7 +63,7 @@ pub fn Desk.end(edit self, edit node: Node, visitor: VisitorId, outcome: Outcome
   entries = match outcome {
     :complete => search.complete_answer() else panic("only a search with every date is complete")
     :timed_out => search.partial_answer()
-    :left | :server_quit => []
+    :left | :server_quit | :server_crashed | :server_down => []
   }
 
   node.answer(Answer { visitor, outcome, at: node.now, entries })

@@ -44,6 +44,8 @@ pub table Outcome | text: Str {
   timed_out       | "timed out"
   left            | "left"
   server_quit     | "server quit"
+  server_crashed  | "server crashed"
+  server_down     | "server down"
 }
 
 pub data Answer { visitor: VisitorId, outcome: Outcome, at: Millis, entries: List<Entry> = [] }

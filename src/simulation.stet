@@ -1,0 +1,198 @@
+// Runs the servers, the airline and the network on one simulated clock, until nothing is left to
+// do.
+import ./airline
+import ./network { Network }
+import ./protocol { Action, Answer, Cluster, Outcome }
+import ./scenario { Outage, Scenario }
+import ./schedules { Millis, Piece, PieceId, Results, ServerId, VisitorId }
+import ./server { Input, Server }
+
+pub type Fate = unanswered | answered(Millis) | canceled(Millis)
+pub data Call { piece: Piece, fate: Fate = :unanswered }
+
+pub data Run {
+  answers: List<Answer>,      // In the order of the scenario's visits.
+  calls: Map<PieceId, Call>,  // In the order that they were made.
+}
+
+type Event =
+  | stop(Outage)
+  | restart(ServerId)
+  | arrive(VisitorId)
+  | deliver(ServerId, Input)
+  | wake(ServerId, boot: Int, Input)
+  | call_arrives(Piece)
+  | cancel_arrives(PieceId)
+  | call_ends(Frozen<Results>)
+
+// Events at the same time happen in the order that they were scheduled.
+type Scheduled { at: Millis, order: Int, event: Event }
+
+fn is_earlier(a: Scheduled, b: Scheduled) -> Bool { (a.at, a.order) < (b.at, b.order) }
+
+// The server is none while it's down.
+type Machine { server: Server?, boot: Int = 0, visitors: Set<VisitorId> = Set() }
+
+type World {
+  scenario: read Scenario,
+  network: Network,
+  machines: List<Machine>,
+  answers: List<Answer?>,
+  calls: Map<PieceId, Call> = Map(),
+  received_by_airline: Set<PieceId> = Set(),
+  canceled_at_airline: Set<PieceId> = Set(),
+  queue: Heap<Scheduled> = Heap(),
+  scheduled_count: Int = 0,
+  now: Millis = 0,
+}
+
+pub fn cluster_of(scenario: Scenario) -> Cluster {
+  Cluster {
+    servers: scenario.servers,
+    max_delay: scenario.delay.longest,
+    max_call_time: scenario.call_time.longest,
+  }
+}
+
+pub fn run(scenario: Scenario) -> Run {
+  var world = World(scenario)
+  while world.step() {}
+  world.finish()
+}
+
+fn World.new(scenario: Scenario) -> World {
+  var world = World {
+    scenario,
+    network: Network(scenario),
+    machines: List.filled_by(scenario.servers, at => Machine {
+      server: Server(at + 1, 0, cluster_of(scenario)),
+    }),
+    answers: List.filled(scenario.visits.size, none),
+  }
+
+  for outage in scenario.outages {
+    world.schedule(outage.from, :stop(outage))
+    if outage.until is some(back) { world.schedule(back, :restart(outage.server)) }
+  }
+
+  for visit in scenario.visits {
+    world.schedule(visit.arrives, :arrive(visit.request.visitor))
+  }
+
+  for visit in scenario.visits {
+    leaves = visit.leaves else continue
+    world.schedule(
+      leaves,
+      :deliver(visit.server, :leave(visit.request.query, visit.request.visitor)),
+    )
+  }
+
+  world
+}
+
+fn World.finish(take self) -> Run {
+  var answers = List<Answer>()
+  for answer in take @answers { answers.push(take answer else panic("every search ends")) }
+  Run { answers, calls: take @calls }
+}
+
+fn World.schedule(edit self, at: Millis, take event: Event) {
+  @scheduled_count += 1
+  @queue.push(Scheduled { at, order: @scheduled_count, event }, is_earlier)
+}
+
+// Returns false if there were no more events.
+fn World.step(edit self) -> Bool {
+  next = @queue.pop(is_earlier) else return false
+  @now = next.at
+  match next.event {
+    :stop(outage) => @stop(outage)
+    :restart(id) => @restart(id)
+    :arrive(visitor) => @arrive(visitor)
+    :deliver(id, input) => @deliver(id, input)
+    :wake(id, boot, input) => if @machines[id - 1].boot == boot { @deliver(id, input) }
+    :call_arrives(piece) => if @received_by_airline.add(piece.id) {
+      results = Frozen.of(airline.look_up(piece, @now))
+      @schedule(@now + @network.draw_call_time(), :call_ends(results))
+    }
+    :cancel_arrives(id) => @canceled_at_airline.add(id)
+    :call_ends(results) => if not @canceled_at_airline.has(results.piece.id) {
+      owner = results.piece.id.owner
+      for at in @network.arrivals(:airline, :server(owner), @now) {
+        @schedule(at, :deliver(owner, :reply(results)))
+      }
+    }
+  }
+
+  true
+}
+
+fn World.stop(edit self, outage: Outage) {
+  stopping = @machines[outage.server - 1].server.take() else return
+  if not outage.is_crash { @perform(outage.server, stopping.quit(@now)) }
+  for visitor in @machines[outage.server - 1].visitors.keys() { @end(visitor, :server_crashed) }
+}
+
+fn World.restart(edit self, id: ServerId) {
+  edit machine = @machines[id - 1]
+
+  // Outages may overlap, and the server stays down until the last of them ends.
+  if machine.server is not none or @scenario.is_down(id, @now) { return }
+  machine.boot += 1
+  machine.server = Server(id, machine.boot, cluster_of(@scenario))
+}
+
+fn World.arrive(edit self, visitor: VisitorId) {
+  visit = @scenario.visits[Int(visitor)]
+  if @machines[visit.server - 1].server is none { return @end(visitor, :server_down) }
+  @machines[visit.server - 1].visitors.add(visitor)
+  @deliver(visit.server, :arrive(visit.request))
+}
+
+fn World.deliver(edit self, id: ServerId, input: Input) {
+  edit machine = @machines[id - 1]
+  edit receiver = machine.server else return
+  if input is :reply(results) and results.piece.id.boot == machine.boot {
+    edit call = @calls[results.piece.id]
+    if call.fate is :unanswered { call.fate = :answered(@now) }
+  }
+
+  actions = receiver.handle(@now, input)
+  @perform(id, actions)
+}
+
+fn World.perform(edit self, id: ServerId, take actions: List<Action>) {
+  for action in take actions {
+    match take action {
+      :send(to, query, message) => for at in @network.arrivals(:server(id), :server(to), @now) {
+        @schedule(at, :deliver(to, :message(query, message)))
+      }
+      :call(piece) => {
+        if @calls.put(piece.id, Call { piece }) is not none { panic("a piece has one call") }
+        @send_to_airline(id, :call_arrives(piece))
+      }
+      :cancel(piece) => {
+        @calls[piece].fate = :canceled(@now)
+        @send_to_airline(id, :cancel_arrives(piece))
+      }
+      :wake(at, query, timer) =>
+        @schedule(at, :wake(id, @machines[id - 1].boot, :timer(query, timer)))
+      :answer(answer) => @record(answer)
+    }
+  }
+}
+
+fn World.send_to_airline(edit self, sender: ServerId, event: Event) {
+  for at in @network.arrivals(:server(sender), :airline, @now) { @schedule(at, event) }
+}
+
+fn World.end(edit self, visitor: VisitorId, outcome: Outcome) {
+  @record(Answer { visitor, outcome, at: @now })
+}
+
+fn World.record(edit self, take answer: Answer) {
+  position = Int(answer.visitor)
+  if @answers[position] is not none { panic("a search ends only once") }
+  @machines[@scenario.visits[position].server - 1].visitors.swap_remove(answer.visitor)
+  @answers[position] = answer
+}
