@@ -18,5 +18,6 @@ call 2: server 2 at 0.210s, LHR-JFK 2027-03-05..2027-03-06, answered at 2.237s
 call 3: server 2 at 0.525s, LHR-JFK [nonstop] 2027-03-02, answered at 2.552s
 call 4: server 2 at 1.785s, LHR-JFK 2027-03-01..2027-03-04, replaces call 1, answered at 3.822s
 
-searches: 5, 3 complete, 1 timed out, 1 left
-calls: 4
+searches: 5, 3 complete, 1 timed out, 1 left (4 complete without sharing)
+calls: 4 (5 without sharing), 1 avoided
+dates fetched: 11 (13 without sharing), 2 avoided

@@ -5,6 +5,7 @@ import system
 import ./parser
 import ./report
 import ./simulation
+import ./unshared
 
 // Simulates web servers that share overlapping flight searches.
 type Command =
@@ -36,7 +37,7 @@ fn run(options: RunOptions) {
   played = simulation.run(scenario)
   io.with_stdout(add => {
     if not options.summary { report.write_details(scenario, played, lines => add(lines)) }
-    add(report.summary(played))
+    add(report.summary(played, unshared.cost(scenario)))
   }) catch e {
     fail Failure.write_failed("{e}")
   }

@@ -23,7 +23,8 @@ test "the summary is the end of the report" with scenarios {
     summary = run_command("run takeover --summary").stdout
     expect summary.starts_with("searches: 5,")
     expect takeover_report.ends_with(summary)
-    expect run_command("run", input: "").stdout.starts_with("searches: 0\n")
+    expect run_command("run", input: "").stdout
+      .starts_with("searches: 0 (0 complete without sharing)\n")
   })
 }
 

@@ -4,6 +4,7 @@ import ./protocol { Answer, Outcome }
 import ./scenario { Scenario, Visit }
 import ./schedules { Day, Millis, PieceId, Query }
 import ./simulation { Call, Run }
+import ./unshared { Cost }
 
 fn seconds(at: Millis) -> Text { "{at / 1000}.{(at % 1000).zero_pad(3)}s" }
 
@@ -78,14 +79,23 @@ pub fn write_details<E>(scenario: Scenario, run: Run, write: fn(Str) fails E) {
   if not run.calls.is_empty() { write("\n") }
 }
 
-pub fn summary(run: Run) -> Text {
+// Faults can make sharing cost more, and then the number avoided is negative.
+fn comparison(label: Str, with_sharing: Int, without_sharing: Int) -> Text {
+  "{label}: {with_sharing} ({without_sharing} without sharing), {without_sharing - with_sharing} avoided\n"
+}
+
+pub fn summary(run: Run, without_sharing: Cost) -> Text {
   var text = "searches: {run.answers.size}"
   for outcome in Outcome.all {
     count = run.answers.count(answer => answer.outcome == outcome)
     if count > 0 { text += ", {count} {outcome.text}" }
   }
 
-  text + "\ncalls: {run.calls.size}\n"
+  var dates = 0
+  for _, call in run.calls { dates += call.piece.days.size }
+  text += " ({without_sharing.complete} complete without sharing)\n"
+  text += comparison("calls", run.calls.size, without_sharing.calls)
+  text + comparison("dates fetched", dates, without_sharing.dates)
 }
 
 expect date_ranges([0, 1, 2, 4, 6, 7]) == "1970-01-01..1970-01-03,1970-01-05,1970-01-07..1970-01-08"

@@ -24,7 +24,7 @@ search bob server=2 at=1s route=LHR-JFK dates=2027-03-02..2027-03-03
 END
 expect_exit 0 "$PROGRAM" run scenario
 expect_text out 'searches: 2, 2 complete'
-expect_text out 'calls: 1'
+expect_text out 'calls: 1 (2 without sharing), 1 avoided'
 
 printf '\377' > binary
 expect_exit 1 "$PROGRAM" run binary
