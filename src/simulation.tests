@@ -1,3 +1,5 @@
+import random
+import ./crowds
 import ./parser
 
 // A search for some days of January 1970, whose day numbers are one less.
@@ -119,4 +121,125 @@ test "a server is down until the last of its outages ends" {
 test "an answer has to come before the deadline" {
   (wait, outcome) = each(("wait=2020ms", Outcome.timed_out), ("wait=2021ms", Outcome.complete))
   expect play([search("a", 1, "0s", 1, 1, wait)]).outcomes() == [outcome]
+}
+
+// The tests below check the rules in NOTES.md on random scenarios, from outside the servers.
+
+fn for_scenarios(seed: u32, make: fn(edit random.Rng) -> Scenario, check: fn(Scenario)) {
+  var rng = random.new(seed)
+  for _ in 0..10 { check(make(edit rng)) }
+}
+
+test "whatever fails, each line of an answer is right, fresh and there once" (seed: u32) {
+  for_scenarios(seed, crowds.stormy, scenario => {
+    played = run(scenario)
+    for at, answer in played.answers {
+      visit = scenario.visits[at]
+      request = visit.request
+      expect answer.visitor == request.visitor
+      expect visit.arrives <= answer.at <= min(request.deadline, visit.leaves else request.deadline)
+
+      day_count = request.dates.last - request.dates.first + 1
+      expect (answer.entries.size == day_count) == (answer.outcome is :complete)
+      expect Set.of(answer.entries.map(entry => entry.schedule.day)).size == answer.entries.size
+      for entry in answer.entries {
+        schedule = entry.schedule
+        expect request.dates.first <= schedule.day <= request.dates.last
+        expect schedule == airline.schedule(request.query, schedule.day, schedule.read_at)
+        expect request.fresh_since <= schedule.read_at <= answer.at
+
+        call = played.calls[entry.source]
+        expect call.piece.query == request.query and call.piece.days.has(schedule.day)
+        expect call.fate is not :unanswered
+      }
+    }
+  })
+}
+
+// Returns the visitors that the next event shows to be registered for a piece.
+fn World.registrations_shown(self) -> (PieceId, List<VisitorId>)? {
+  :deliver(_, :message(_, message)) = (try @queue.peek()).event else return none
+  match message {
+    :subscribe(id, visitors) => (id, visitors.keys())
+    :notice(fetch, _) => (fetch.piece.id, fetch.registered.keys())
+    else => none
+  }
+}
+
+test "whatever fails, a piece is never canceled while a registered visitor waits" (seed: u32) {
+  for_scenarios(seed, crowds.stormy, scenario => {
+    var world = World(scenario), registered = Map<PieceId, List<VisitorId>>()
+    loop {
+      if world.registrations_shown() is some((id, visitors))
+          and world.calls[id].fate is :unanswered {
+        registered.get_or_insert(id, []).extend(visitors)
+      }
+
+      if not world.step() { break }
+    }
+
+    played = world.finish()
+    for id, visitors in registered {
+      :canceled(at) = played.calls[id].fate else continue
+      for visitor in visitors { expect played.answers[Int(visitor)].at <= at }
+    }
+  })
+}
+
+// A canceled piece would cost its visitors a second call's time, which this bound leaves no room
+// for.
+test "other visitors leaving never makes me wait for a second call" (seed: u32) {
+  for_scenarios(seed, crowds.impatient, scenario => {
+    delay = scenario.delay.longest
+    round = scenario.servers * (delay + 1)
+    for at, answer in run(scenario).answers {
+      waited = answer.at - scenario.visits[at].arrives
+      expect waited <= scenario.call_time.longest + 3 * round + 5 * delay
+    }
+  })
+}
+
+test "once the faults are over, everyone who's still waiting gets an answer" (seed: u32) {
+  for_scenarios(seed, crowds.stormy, scenario => {
+    for at, answer in run(scenario).answers {
+      visit = scenario.visits[at]
+      expect answer.at < crowds.calm_from + 15_000
+      match answer.outcome {
+        :complete => {}
+        :left => expect visit.leaves == answer.at
+        :timed_out => expect visit.request.deadline == answer.at
+        :server_quit | :server_crashed | :server_down =>
+          expect scenario.is_down(visit.server, answer.at)
+      }
+    }
+  })
+}
+
+test "when all is well, a date is fetched twice at once only for a fresher answer" (seed: u32) {
+  for_scenarios(seed, crowds.patient, scenario => {
+    played = run(scenario)
+    expect played.outcomes().all(outcome => outcome is :complete)
+    expect played.calls.size <= scenario.visits.size
+
+    calls = played.calls.values()
+    for position, earlier in calls {
+      :answered(ended) = earlier.fate else continue
+      for later in calls[position + 1..] {
+        if later.piece.query != earlier.piece.query or later.piece.started >= ended { continue }
+        for day in later.piece.days.filter(each_day => earlier.piece.days.has(each_day)) {
+          expect scenario.visits.any(
+            visit => visit.server == later.piece.id.owner
+              and visit.arrives <= later.piece.started
+              and visit.request.query == later.piece.query
+              and visit.request.dates.first <= day <= visit.request.dates.last
+              and visit.request.fresh_since > earlier.piece.started
+          )
+        }
+      }
+    }
+  })
+}
+
+test "a scenario always plays the same way" (seed: u32) {
+  for_scenarios(seed, crowds.stormy, scenario => { expect run(scenario) == run(scenario) })
 }

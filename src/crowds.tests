@@ -1,0 +1,93 @@
+// Random scenarios that are small and busy, so that searches overlap and faults hit them.
+import random
+import ./scenario { Fault, Host, Outage, Scenario, Span, Visit }
+import ./schedules { Dates, Query, Request, VisitorId }
+
+// Every fault and outage is over by this time, apart from servers that never come back.
+pub const calm_from = 12_000
+
+fn pick(edit rng: random.Rng, choices: [Int]) -> Int { choices[rng.below(choices.size)] }
+
+fn span(edit rng: random.Rng, limit: Int) -> Span {
+  longest = rng.below(limit + 1)
+  Span { shortest: pick(edit rng, [0, longest / 2, longest]), longest }
+}
+
+// Nobody leaves or runs out of time, and nothing fails.
+pub fn patient(edit rng: random.Rng) -> Scenario {
+  var scenario = Scenario {
+    servers: 1 + rng.below(5),
+    seed: rng.below(1000),
+    delay: span(edit rng, pick(edit rng, [0, 20, 20, 400])),
+    call_time: span(edit rng, pick(edit rng, [50, 3000, 3000])),
+  }
+
+  spacing = pick(edit rng, [1, 10, 200])
+  for visitor in 0..1 + rng.below(25) {
+    arrives = spacing * rng.below(30)
+    first = rng.below(8)
+    filters: List<Text> = if rng.below(5) == 0 { ["nonstop"] } else { [] }
+    request = Request {
+      visitor: VisitorId(visitor),
+      query: Query.new(if rng.below(8) == 0 { "A-C" } else { "A-B" }, filters),
+      dates: Dates { first, last: first + rng.below(5) },
+      fresh_since: arrives - pick(edit rng, [0, 300, 5000, 5000]),
+      deadline: arrives + 60_000,
+    }
+
+    server = 1 + rng.below(scenario.servers)
+    scenario.visits.push(Visit { name: "v{visitor}", server, arrives, leaves: none, request })
+  }
+
+  scenario
+}
+
+// Most visitors leave early or have short deadlines.
+pub fn impatient(edit rng: random.Rng) -> Scenario {
+  var scenario = patient(edit rng)
+  for edit visit in scenario.visits {
+    gives_up = visit.arrives + 1 + rng.below(pick(edit rng, [50, 3000]))
+    match rng.below(3) {
+      0 => visit.leaves = gives_up
+      1 => visit.request.deadline = gives_up
+      else => {}
+    }
+  }
+
+  scenario
+}
+
+// As well as that, servers stop and the network misbehaves.
+pub fn stormy(edit rng: random.Rng) -> Scenario {
+  var scenario = impatient(edit rng)
+  for _ in 0..rng.below(5) {
+    from = rng.below(pick(edit rng, [500, 6000]))
+    scenario.outages.push(Outage {
+      server: 1 + rng.below(scenario.servers),
+      is_crash: rng.chance(0.5),
+      from,
+      until: if rng.chance(0.2) { none } else { from + 1 + rng.below(3000) },
+    })
+  }
+
+  for _ in 0..rng.below(5) {
+    var hosts = List<Host>()
+    for _ in 0..rng.below(3) {
+      hosts.push_unique(
+        if rng.chance(0.3) { :airline } else { :server(1 + rng.below(scenario.servers)) }
+      )
+    }
+
+    from = rng.below(pick(edit rng, [1, 6000]))
+    scenario.faults.push(Fault {
+      hosts,
+      from,
+      until: from + 1 + rng.below(6000),
+      loss: pick(edit rng, [0, 30, 100]),
+      duplication: pick(edit rng, [0, 50]),
+      lag: pick(edit rng, [0, 0, 100, 3000]),
+    })
+  }
+
+  scenario
+}
