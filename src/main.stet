@@ -3,18 +3,28 @@ import cli
 import io
 import system
 import ./parser
+import ./promotion { Promotion }
 import ./report
+import ./schedules { ServerId }
 import ./simulation
 import ./unshared
 
 // Simulates web servers that share overlapping flight searches.
 type Command =
-  | run(RunOptions)  // play a scenario, from FILE or standard input
+  | run(RunOptions)              // play a scenario, from FILE or standard input
+  | promotion(PromotionOptions)  // print the scenario of a large crowd
 
 data RunOptions {
   file: cli.File?,
   summary: Bool,  // print only the totals
   seed: Int?,     // use this in place of the scenario's seed
+}
+
+data PromotionOptions {
+  visitors: Size = 5000,  // how many search, over 20 seconds
+  servers: ServerId = 5,  // how many they're spread over
+  seed: Int = 1,          // choose another crowd
+  faults: Bool,           // add a crash, a quit, a cut link and some loss
 }
 
 Command is cli.Cli
@@ -43,6 +53,14 @@ fn run(options: RunOptions) {
   }
 }
 
+fn print_promotion(options: PromotionOptions) {
+  PromotionOptions { visitors, servers, seed, faults } = options
+  crowd = Promotion { visitors, servers, seed, has_faults: faults }
+  io.with_stdout(add => crowd.write(lines => add(lines))) catch e {
+    fail Failure.write_failed("{e}")
+  }
+}
+
 fn report_error(exit_code: u8, message: Str) -> u8 {
   io.report(exit_code, "flightshare: {system.unquoted_line(message)}")
 }
@@ -51,6 +69,7 @@ fn main() -> u8 {
   command = cli.read<Command>("flightshare") catch e { return cli.report(e) }
   match command {
     :run(options) => run(options)
+    :promotion(options) => print_promotion(options)
   } catch failure {
     return match failure {
       :bad_scenario(message) => report_error(1, message)

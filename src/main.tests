@@ -49,3 +49,12 @@ test "a reader that goes away ends the tool with 141" with scenarios {
     expect process.wait_for_exit(1m) == 141
   })
 }
+
+test "a promotion is a scenario that can be run" with scenarios {
+  with_tool(() => {
+    crowd = run_command("promotion --visitors 40 --servers 2 --faults").stdout
+    expect crowd.contains("crash server=1")
+    expect run_command("run --summary", input: crowd).stdout.starts_with("searches: 40,")
+    expect run_command("promotion --visitors=-1").exit_code == 2
+  })
+}

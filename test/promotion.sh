@@ -1,0 +1,34 @@
+#!/bin/sh
+# Runs a large promotion with faults through the built program, and checks the printed report.
+set -eu
+
+"$PROGRAM" promotion --visitors 50000 --faults > scenario
+"$PROGRAM" run scenario > report
+tail -3 report
+
+awk '
+  function fail(why) { print why; has_failed = 1; exit 1 }
+  function end_answer() { if (is_complete && next_day != last_day + 1) fail("a date is missing before line " NR) }
+
+  # All of a promotion is in one month, so a date is its last two digits.
+  /^v[0-9]+: / {
+    end_answer()
+    answers++
+    is_complete = ($2 == "complete")
+    complete += is_complete
+    next_day = substr($NF, 9, 2) + 0
+    last_day = substr($NF, length($NF) - 1) + 0
+  }
+  /^  2027-/ && is_complete { if (substr($1, 9, 2) + 0 != next_day++) fail("a wrong date on line " NR) }
+  /^call [0-9]+: / { calls++ }
+  /^calls: / { reported_calls = $2; avoided = $(NF - 1) }
+
+  END {
+    if (has_failed) exit 1
+    end_answer()
+    if (answers != 50000) fail("expected 50000 answers, but got " answers)
+    if (complete < 40000) fail("only " complete " searches were complete")
+    if (calls != reported_calls) fail("the summary disagrees with the " calls " calls listed")
+    if (avoided < 45000) fail("only " avoided " calls were avoided")
+  }
+' report
