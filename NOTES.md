@@ -15,3 +15,18 @@
 5. My search ends exactly once, and by my deadline.
 6. While the network and the servers are healthy, nobody asks the airline for a date that a suitable piece is already fetching.
 7. The same scenario always gives the same report, and its count of calls is the number that the servers really made.
+
+## Other rules
+- "Without sharing" replays the same searches and faults, with each search calling at once for all of its dates and again when the reply is overdue. Its random losses are drawn separately.
+- Canceled and unanswered calls count as calls. The number avoided is the difference between the two runs, so faults can make it negative, and it includes a search that timed out before its server's turn. The summary gives both runs' complete answers for that reason.
+- Nothing is cached. A search that arrives after its server has heard that a piece finished starts new work.
+- Freshness is judged once, against the search's arrival, so an answer doesn't go stale while its visitor waits.
+- A search takes a date from the first suitable results to reach its server, even from a piece that it didn't join.
+- A search that times out shows the dates that it has, and lists the rest. An answer in the deadline's own millisecond is too late.
+- Within one millisecond, outages come first, then arrivals, then visitors leaving, and then everything else.
+- A visitor is lost with their server, and one who arrives while it's down is turned away. Nobody is moved to another server.
+- A server can't tell a crashed peer from a cut link, so that peer's visitors keep a piece going until their deadlines.
+- Servers that can't reach each other fetch separately. That costs calls, but no answer is wrong.
+- Where faults overlap, each has its own chance to lose a message, the longest lag applies, and there are at most two copies. The airline answers a duplicated call once.
+- The schedules are made up from the route, filters, date and time.
+- Times are whole milliseconds, up to 292 years, and servers are numbered up to 65,535. A run's own time grows with the simulated time for which pieces are underway.
