@@ -91,3 +91,15 @@ pub fn stormy(edit rng: random.Rng) -> Scenario {
 
   scenario
 }
+
+// As well as that, the airline's links are slow, so that many calls are answered after they were
+// given up.
+pub fn lagging(edit rng: random.Rng) -> Scenario {
+  var scenario = stormy(edit rng)
+  scenario.faults.push(Fault {
+    hosts: [:airline],
+    until: calm_from,
+    lag: pick(edit rng, [30, 100, 600, 3000]),
+  })
+  scenario
+}

@@ -131,7 +131,7 @@ fn for_scenarios(seed: u32, make: fn(edit random.Rng) -> Scenario, check: fn(Sce
 }
 
 test "whatever fails, each line of an answer is right, fresh and there once" (seed: u32) {
-  for_scenarios(seed, crowds.stormy, scenario => {
+  for_scenarios(seed, each(crowds.stormy, crowds.lagging), scenario => {
     played = run(scenario)
     for at, answer in played.answers {
       visit = scenario.visits[at]
@@ -166,22 +166,71 @@ fn World.registrations_shown(self) -> (PieceId, List<VisitorId>)? {
   }
 }
 
-test "whatever fails, a piece is never canceled while a registered visitor waits" (seed: u32) {
-  for_scenarios(seed, crowds.stormy, scenario => {
-    var world = World(scenario), registered = Map<PieceId, List<VisitorId>>()
-    loop {
-      if world.registrations_shown() is some((id, visitors))
-          and world.calls[id].fate is :unanswered {
-        registered.get_or_insert(id, []).extend(visitors)
-      }
-
-      if not world.step() { break }
+// Plays a scenario, and also returns the visitors who were seen to register for each piece.
+fn run_with_registrations(scenario: Scenario) -> (Run, Map<PieceId, Set<VisitorId>>) {
+  var world = World(scenario), registered = Map<PieceId, Set<VisitorId>>()
+  loop {
+    if world.registrations_shown() is some((id, visitors)) and world.calls[id].fate is :unanswered {
+      registered.get_or_insert(id, Set()).extend(visitors)
     }
 
-    played = world.finish()
+    if not world.step() { break }
+  }
+
+  (world.finish(), registered)
+}
+
+test "whatever fails, a piece is never canceled while a registered visitor waits" (seed: u32) {
+  for_scenarios(seed, each(crowds.stormy, crowds.lagging), scenario => {
+    (played, registered) = run_with_registrations(scenario)
     for id, visitors in registered {
       :canceled(at) = played.calls[id].fate else continue
       for visitor in visitors { expect played.answers[Int(visitor)].at <= at }
+    }
+  })
+}
+
+// Returns when a message between two servers has certainly arrived, or none if their link is
+// faulty.
+fn arrives_by(scenario: Scenario, sender: ServerId, receiver: ServerId, sent: Millis) -> Millis? {
+  if sender == receiver { return sent }
+  is_faulty = scenario.faults.any(
+    fault => (fault.loss > 0 or fault.lag > 0)
+      and fault.applies(:server(sender), :server(receiver), sent)
+  )
+  if is_faulty { none } else { sent + scenario.delay.longest }
+}
+
+test "I get the dates of an answered call that I registered for, one delay later" (seed: u32) {
+  for_scenarios(seed, each(crowds.stormy, crowds.lagging), scenario => {
+    (played, registered) = run_with_registrations(scenario)
+    for at, answer in played.answers {
+      visit = scenario.visits[at]
+      dates = visit.request.dates
+
+      // The time by which each date has to have come.
+      var due = Map<Int, Millis>()
+      for id, visitors in registered {
+        call = played.calls[id]
+        :answered(replied) = call.fate else continue
+        if not visitors.has(answer.visitor) { continue }
+        limit = arrives_by(scenario, id.owner, visit.server, replied) else continue
+        for day in call.piece.days {
+          if dates.first <= day <= dates.last { due[day] = min(limit, due.get(day) else limit) }
+        }
+      }
+
+      if due.size == dates.last - dates.first + 1 {
+        expect due.any((_, limit) => answer.at <= limit)
+      }
+
+      if answer.outcome is not :complete | :timed_out { continue }
+      for day, limit in due {
+        if answer.at <= limit { continue }
+        expect answer.entries.any(
+          entry => entry.schedule.day == day and entry.schedule.read_at <= limit
+        )
+      }
     }
   })
 }
