@@ -1,11 +1,7 @@
 # Notes
 
 ## Open questions about the spec
-- **What is one call?** Here it's one piece: a route, its filters and a set of dates, which may have gaps. The report also counts the dates that were fetched, in case the airline's real cost is by the date.
-- **When do filters match?** Here only when they're the same set. A search for `nonstop` doesn't join an unfiltered piece and sift its results, since the servers don't know what a filter means.
-- **What is fresh enough?** Each search says how long before its arrival a call may have started. The servers' clocks are taken to agree.
-- **When is a visitor registered?** From when the piece's owner hears of them, until they leave, get their answer or pass their deadline. A subscription that's still on the network doesn't stop a cancellation, and that visitor's dates are fetched again.
-- **Does a server "quit" when its own visitor leaves?** Here it doesn't. It finishes the call for the others, since a new owner would have to start the call again.
+- **Can a visitor register for a call that was just given up?** Here they can. If their subscription reaches the calling server after it gave the call up and before the reply, they get the reply too.
 
 ## Rules that must always hold
 1. A complete answer has every date that I asked for, exactly once, and no other.
@@ -15,8 +11,16 @@
 5. My search ends exactly once, and by my deadline.
 6. While the network and the servers are healthy, nobody asks the airline for a date that a suitable piece is already fetching.
 7. The same scenario always gives the same report, and its count of calls is the number that the servers really made.
+8. If a call that I registered for is answered, its server stays up and our link is healthy, I get its dates one network delay later at most, unless my search has ended.
+9. Late results never give me a date twice, or one that's older than I allowed.
 
 ## Other rules
+- A call is one piece: a route, its filters and a set of dates, which may have gaps. The report also counts the dates that were fetched.
+- Filters match only when they're the same set. A search for `nonstop` doesn't join an unfiltered piece and sift its results.
+- The servers' clocks agree.
+- A visitor is registered from when the piece's owner hears of them, until they leave, get their answer or pass their deadline. A subscription that's still on the network doesn't stop a cancellation, and that visitor's dates are fetched again.
+- An owner whose own visitor leaves finishes the call for the others.
+- A call that was given up is never canceled. Its server isn't told who leaves after that, so a late reply may go to a server whose registered visitors have gone.
 - "Without sharing" replays the same searches and faults, with each search calling at once for all of its dates and again when the reply is overdue. Its random losses are drawn separately.
 - Canceled and unanswered calls count as calls. The number avoided is the difference between the two runs, so faults can make it negative, and it includes a search that timed out before its server's turn. The summary gives both runs' complete answers for that reason.
 - Nothing is cached. A search that arrives after its server has heard that a piece finished starts new work.

@@ -101,5 +101,6 @@ pub fn lagging(edit rng: random.Rng) -> Scenario {
     until: calm_from,
     lag: pick(edit rng, [30, 100, 600, 3000]),
   })
+
   scenario
 }

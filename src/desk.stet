@@ -3,11 +3,12 @@
 // A search joins the pieces that the server has heard of, and waits for the server's turn to start
 // a piece for the remainder. The owner of a piece announces it, calls the airline and sends the
 // results to its subscribers. If the owner gives up or falls silent, the first waiting server to
-// have a turn takes the piece over, along with its registered visitors.
+// have a turn takes the piece over, along with its registered visitors. An owner that gave up still
+// passes on the reply, if one comes.
 import ./fetches { Fetch, Fetches, Registration }
 import ./node { Node }
 import ./protocol { Answer, Message, Outcome, Status, Timer, pulse_interval }
-import ./schedules { Day, Millis, Piece, PieceId, Query, Request, Results, VisitorId }
+import ./schedules { Day, Millis, Piece, PieceId, Query, Request, Results, ServerId, VisitorId }
 import ./search { Search }
 
 // The latest news of a piece, which may be this server's own.
@@ -27,12 +28,16 @@ fn Sighting.is_lost(self, node: Node) -> Bool {
 // Results are kept a little while, for a subscription that's late or whose reply was lost.
 type Kept { results: Frozen<Results>, until: Millis }
 
+// A call that was given up: where to send its reply, and the last of its visitors' deadlines.
+type Overdue { subscribers: Set<ServerId>, until: Millis }
+
 pub type Desk {
   query: Query,
   searches: Map<VisitorId, Search> = Map(),
   needs_turn: List<VisitorId> = [],  // The searches that had gaps, some of which may have ended.
   board: Map<PieceId, Sighting> = Map(),  // Oldest first, so a search joins what ends soonest.
   fetches: Fetches,
+  overdue: Map<PieceId, Overdue> = Map(),
   kept: Map<PieceId, Kept> = Map(),
   booked_turns: Set<Millis> = Set(),
   is_pulsing: Bool = false,
@@ -47,7 +52,9 @@ spec fn others_stay_registered(before: Fetches, after: Fetches, leaver: VisitorI
 }
 
 // Whether the desk holds nothing that's worth remembering.
-pub fn Desk.is_idle(self) -> Bool { @searches.is_empty() and not @is_pulsing }
+pub fn Desk.is_idle(self) -> Bool {
+  @searches.is_empty() and @overdue.is_empty() and not @is_pulsing
+}
 
 pub fn Desk.arrive(edit self, edit node: Node, request: Request) {
   @searches[request.visitor] = Search.new(request)
@@ -93,6 +100,9 @@ pub fn Desk.wake(edit self, edit node: Node, timer: Timer) {
     :turn => @take_turn(edit node)
     :pulse => @pulse(edit node)
     :deadline(visitor) => @end(edit node, visitor, :timed_out)
+    :forget(id) => if @overdue.get(id) is some(call) and call.until <= node.now {
+      @overdue.swap_remove(id)
+    }
   }
 }
 
@@ -101,15 +111,21 @@ pub fn Desk.finish(edit self, edit node: Node, results: Frozen<Results>) {
   id = results.piece.id
   if @fetches.close(id) is some(fetch) {
     subscribers = Set.of(fetch.registered.map((_, registration) => registration.server))
-    for server in subscribers {
-      if server != node.id { node.send(server, @query, :results(results)) }
-    }
-
-    @kept[id] = Kept { results, until: node.now + node.cluster.silence_limit() }
+    @share(edit node, results, subscribers)
     @announce(edit node, Fetch { piece: fetch.piece, registered: Map() }, :finished)
+  } else if @overdue.swap_remove(id) is some(call) {
+    @share(edit node, results, call.subscribers)
   }
 
   @use_results(edit node, results)
+}
+
+fn Desk.share(edit self, edit node: Node, results: Frozen<Results>, subscribers: Set<ServerId>) {
+  for server in subscribers {
+    if server != node.id { node.send(server, @query, :results(results)) }
+  }
+
+  @kept[results.piece.id] = Kept { results, until: node.now + node.cluster.silence_limit() }
 }
 
 pub fn Desk.quit(edit self, edit node: Node) {
@@ -231,7 +247,24 @@ fn Desk.start(
 
 fn Desk.abandon(edit self, edit node: Node, id: PieceId) {
   fetch = @fetches.close(id) else panic("only a piece that's underway is abandoned")
+  @await_late_reply(edit node, id, fetch.registered)
   @announce(edit node, fetch, :abandoned)
+}
+
+// This sets a timer of its own, since pulsing until a far deadline for a lost reply would be slow.
+fn Desk.await_late_reply(
+  edit self,
+  edit node: Node,
+  id: PieceId,
+  visitors: Map<VisitorId, Registration>,
+) {
+  edit call = @overdue.get_or_insert(id, Overdue { subscribers: Set(), until: node.now })
+  for _, registration in visitors {
+    call.subscribers.add(registration.server)
+    call.until = max(call.until, registration.deadline)
+  }
+
+  node.wake(call.until, @query, :forget(id))
 }
 
 fn Desk.announce(edit self, edit node: Node, take fetch: Fetch, status: Status) {
@@ -267,9 +300,15 @@ fn Desk.accept_subscription(
   id: PieceId,
   visitors: Map<VisitorId, Registration>,
 ) {
-  for visitor, registration in visitors { @fetches.register(id, visitor, registration) }
-  if @kept.get(id) is some(kept) and not visitors.is_empty() {
-    node.send(visitors.value_at(0).server, @query, :results(kept.results))
+  if @fetches.underway.has(id) {
+    for visitor, registration in visitors { @fetches.register(id, visitor, registration) }
+  } else if @kept.get(id) is some(kept) {
+    if not visitors.is_empty() {
+      node.send(visitors.value_at(0).server, @query, :results(kept.results))
+    }
+  } else if @board.get(id)?.status != :canceled {
+    // The call may have been given up while the subscription was on its way.
+    @await_late_reply(edit node, id, visitors)
   }
 }
 

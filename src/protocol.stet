@@ -37,7 +37,7 @@ pub type Message =
   | unsubscribe(PieceId, VisitorId)
   | results(Frozen<Results>)
 
-pub type Timer = turn | pulse | deadline(VisitorId)
+pub type Timer = turn | pulse | deadline(VisitorId) | forget(PieceId)
 
 pub table Outcome | text: Str {
   complete        | "complete"

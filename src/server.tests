@@ -153,3 +153,20 @@ test "a restarted server ignores the reply to a call from before" {
   _ = restarted.handle(1000, :arrive(request(1, 3, visitor: 2)))
   expect restarted.get_reply(2000, piece).is_empty()
 }
+
+test "a call that was given up is remembered until its visitors' last deadline, and no longer" {
+  var (first, second, piece) = one_piece_underway()
+  _ = second.hear(1755, first.pulse(1750))
+  patient = Request { ..request(2, 3, visitor: 2), deadline: 20_000 }
+  subscription = second.handle(2015, :arrive(patient))
+  forget = Action.wake(10_000, economy(), :forget(piece.id))
+  expect first.turn(2020).has(forget)
+  expect first.hear(2024, subscription) == [:wake(20_000, economy(), :forget(piece.id))]
+
+  _ = first.leave(2025, 1)
+  _ = first.pulse(3000)
+  _ = first.handle(10_000, :timer(economy(), :forget(piece.id)))
+  expect not first.desks.is_empty()
+  _ = first.handle(20_000, :timer(economy(), :forget(piece.id)))
+  expect first.desks.is_empty()
+}
