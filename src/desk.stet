@@ -51,6 +51,18 @@ spec fn others_stay_registered(before: Fetches, after: Fetches, leaver: VisitorI
   }
 }
 
+// Whether the reply to a call that was given up is owed to the visitor's server, for as long as the
+// visitor may wait.
+spec fn owes_reply(
+  overdue: Map<PieceId, Overdue>,
+  id: PieceId,
+  registration: Registration,
+) -> Bool {
+  overdue.get(id) is some(call)
+    and call.subscribers.has(registration.server)
+    and call.until >= registration.deadline
+}
+
 // Whether the desk holds nothing that's worth remembering.
 pub fn Desk.is_idle(self) -> Bool {
   @searches.is_empty() and @overdue.is_empty() and not @is_pulsing
@@ -100,14 +112,27 @@ pub fn Desk.wake(edit self, edit node: Node, timer: Timer) {
     :turn => @take_turn(edit node)
     :pulse => @pulse(edit node)
     :deadline(visitor) => @end(edit node, visitor, :timed_out)
-    :forget(id) => if @overdue.get(id) is some(call) and call.until <= node.now {
-      @overdue.swap_remove(id)
-    }
+    :forget(id) => @forget(id, node.now)
   }
 }
 
 // Handles the airline's reply to one of this server's calls.
 pub fn Desk.finish(edit self, edit node: Node, results: Frozen<Results>) {
+  claim every registration: Registration {
+    if registration.server != node.id
+        and not (old @fetches).underway.has(results.piece.id)
+        and owes_reply(old @overdue, results.piece.id, registration) {
+      node.is_sending(registration.server, @query, :results(results))
+    }
+  }
+
+  claim if (old @fetches).underway.get(results.piece.id) is some(answered) {
+    every _, registration in answered.registered {
+      registration.server == node.id
+        or node.is_sending(registration.server, @query, :results(results))
+    }
+  }
+
   id = results.piece.id
   if @fetches.close(id) is some(fetch) {
     subscribers = Set.of(fetch.registered.map((_, registration) => registration.server))
@@ -121,6 +146,10 @@ pub fn Desk.finish(edit self, edit node: Node, results: Frozen<Results>) {
 }
 
 fn Desk.share(edit self, edit node: Node, results: Frozen<Results>, subscribers: Set<ServerId>) {
+  claim every server in subscribers {
+    server == node.id or node.is_sending(server, @query, :results(results))
+  }
+
   for server in subscribers {
     if server != node.id { node.send(server, @query, :results(results)) }
   }
@@ -246,6 +275,10 @@ fn Desk.start(
 }
 
 fn Desk.abandon(edit self, edit node: Node, id: PieceId) {
+  claim if (old @fetches).underway.get(id) is some(given_up) {
+    every _, registration in given_up.registered { owes_reply(@overdue, id, registration) }
+  }
+
   fetch = @fetches.close(id) else panic("only a piece that's underway is abandoned")
   @await_late_reply(edit node, id, fetch.registered)
   @announce(edit node, fetch, :abandoned)
@@ -258,6 +291,11 @@ fn Desk.await_late_reply(
   id: PieceId,
   visitors: Map<VisitorId, Registration>,
 ) {
+  claim every _, registration in visitors { owes_reply(@overdue, id, registration) }
+  claim every piece: PieceId, earlier: Registration {
+    if owes_reply(old @overdue, piece, earlier) { owes_reply(@overdue, piece, earlier) }
+  }
+
   edit call = @overdue.get_or_insert(id, Overdue { subscribers: Set(), until: node.now })
   for _, registration in visitors {
     call.subscribers.add(registration.server)
@@ -265,6 +303,17 @@ fn Desk.await_late_reply(
   }
 
   node.wake(call.until, @query, :forget(id))
+}
+
+// Stops waiting for a late reply, unless a visitor with a later deadline has registered since.
+fn Desk.forget(edit self, id: PieceId, now: Millis) {
+  claim every piece: PieceId, registration: Registration {
+    if registration.deadline > now and owes_reply(old @overdue, piece, registration) {
+      owes_reply(@overdue, piece, registration)
+    }
+  }
+
+  if @overdue.get(id) is some(call) and call.until <= now { @overdue.swap_remove(id) }
 }
 
 fn Desk.announce(edit self, edit node: Node, take fetch: Fetch, status: Status) {

@@ -23,6 +23,10 @@ pub fn Node.send(edit self, to: ServerId, query: Query, take message: Message) {
   @outbox.push(:send(to, query, message))
 }
 
+pub spec fn Node.is_sending(self, to: ServerId, query: Query, message: Message) -> Bool {
+  any action in @outbox { identical(action, Action.send(to, query, message)) }
+}
+
 pub fn Node.broadcast(edit self, query: Query, message: Message) {
   for peer in 1..=@cluster.servers {
     if peer != @id { @send(peer, query, message) }
