@@ -101,6 +101,18 @@ test "servers that can't reach each other both fetch" {
   expect played.outcomes() == [:complete, :complete]
 }
 
+test "a visitor who hears that a piece finished, but never gets its results, calls again" {
+  // The notice gets through at 2030ms. The results that b's subscription asks for are lost.
+  played = play([
+    search("a", 1, "0s", 1, 1),
+    search("b", 2, "2015ms", 1, 1),
+    "fault hosts=1,2 from=2021ms until=4s loss=100%",
+  ])
+  expect played.owners() == [1, 2]
+  expect played.outcomes() == [:complete, :complete]
+  expect played.answers[1].at == 5034
+}
+
 test "a reply that comes after its call was given up is still used" {
   played = play([search("a", 1, "0s", 1, 3), "fault lag=500ms"])
   expect played.answers[0].at == 3020
@@ -128,6 +140,19 @@ test "a subscription that crosses the giving up of its call still gets the late 
     "fault hosts=airline lag=100ms",
   ])
   expect played.answers[1].at == 2230
+}
+
+test "a subscription that comes long after its call was given up still gets the late reply" {
+  // The call is given up at 2046ms, and has left the board when the subscription comes at 3525ms.
+  played = play([
+    search("a", 1, "0s", 1, 1),
+    search("b", 2, "2015ms", 1, 1),
+    "fault hosts=1,airline lag=2s",
+    "fault hosts=2,airline loss=100%",
+    "fault hosts=1,2 from=2015ms until=2040ms lag=1500ms",
+  ])
+  expect played.outcomes() == [:complete, :complete]
+  expect played.answers.map(answer => answer.at) == [6020, 6030]
 }
 
 test "a visitor who can't be sent the late reply still has the replacement call" {
