@@ -1,4 +1,8 @@
+import random
+import ./crowds
 import ./parser
+import ./scenario { Span }
+import ./schedules { Request, VisitorId }
 
 const search = "search ann server=1 at=0s route=LHR-JFK dates=2027-03-01..2027-03-03"
 
@@ -8,6 +12,10 @@ test "a lone search costs the same, shared or not" {
     ("leave=1s", 1, 0),
     ("wait=1s", 1, 0),
     ("\ncrash server=1 at=1s back=1500ms", 1, 0),
+    ("\nquit server=1 at=1s back=1500ms", 1, 0),
+    ("\nquit server=1 at=2020ms\ndelay 10ms", 1, 0),
+    ("\nquit server=1 at=2021ms\ndelay 10ms", 1, 1),
+    ("\nquit server=1 at=3s\nfault loss=100%", 2, 0),
     ("\ncrash server=2 at=1s", 1, 1),
     ("\nquit server=1 at=0s", 0, 0),
     ("\nfault until=1s loss=100%", 2, 1),
@@ -17,7 +25,40 @@ test "a lone search costs the same, shared or not" {
   )
   scenario = parser.parse("{search} {more}")
   expect cost(scenario) == Cost { calls, dates: 3 * calls, complete }
-  expect simulation.run(scenario).calls.size == calls
+  played = simulation.run(scenario)
+  expect played.calls.size == calls
+  expect played.answers.count(answer => answer.outcome is :complete) == complete
+}
+
+// With one server and no delay, every millisecond is that server's turn, so the simulation calls
+// just when a search with no sharing would. A server's retry waits for its next turn, and so comes
+// a millisecond later, which is why network faults are left to the table above.
+fn all_on_one_server(edit rng: random.Rng) -> Scenario {
+  crowd = crowds.stormy(edit rng)
+  Scenario {
+    servers: 1,
+    delay: Span { shortest: 0, longest: 0 },
+    call_time: Span { shortest: crowd.call_time.longest, longest: crowd.call_time.longest },
+    visits: crowd.visits.map(visit => Visit { ..visit, server: 1 }),
+    outages: crowd.outages.filter(outage => outage.server == 1),
+  }
+}
+
+test "the cost without sharing is what the searches cost when each is played alone" (seed: u32) {
+  var rng = random.new(seed)
+  for _ in 0..10 {
+    scenario = all_on_one_server(edit rng)
+    var total = Cost {}
+    for visit in scenario.visits {
+      alone = Visit { ..visit, request: Request { ..visit.request, visitor: VisitorId(0) } }
+      played = simulation.run(Scenario { ..scenario, visits: [alone] })
+      total.calls += played.calls.size
+      for _, call in played.calls { total.dates += call.piece.days.size }
+      if played.answers[0].outcome is :complete { total.complete += 1 }
+    }
+
+    expect cost(scenario) == total
+  }
 }
 
 test "overlapping searches each pay for all of their dates" {
