@@ -2,6 +2,7 @@
 import random
 import ./scenario { Fault, Host, Outage, Scenario, Span, Visit }
 import ./schedules { Dates, Query, Request, VisitorId }
+import ./simulation
 
 // Every fault and outage is over by this time, apart from servers that never come back.
 pub const calm_from = 12_000
@@ -101,6 +102,36 @@ pub fn lagging(edit rng: random.Rng) -> Scenario {
     until: calm_from,
     lag: pick(edit rng, [30, 100, 600, 3000]),
   })
+
+  scenario
+}
+
+// Everyone is patient and the network is healthy, but one server stops while it has a call out.
+pub fn one_outage(edit rng: random.Rng) -> Scenario {
+  var scenario = patient(edit rng)
+  calls = simulation.run(scenario).calls
+  piece = calls.value_at(rng.below(calls.size)).piece
+  from = piece.started + 1 + rng.below(scenario.call_time.longest + 2 * scenario.delay.longest + 1)
+  scenario.outages.push(Outage {
+    server: piece.id.owner,
+    is_crash: rng.chance(0.5),
+    from,
+    until: if rng.chance(0.5) { none } else { from + 1 + rng.below(2000) },
+  })
+
+  scenario
+}
+
+// Everyone is patient and has registered, and no call has ended, when several servers stop in turn.
+pub fn stopping_midway(edit rng: random.Rng) -> Scenario {
+  var scenario = patient(edit rng)
+  scenario.call_time = Span { shortest: 20_000, longest: 22_000 }
+  for server in 1..=scenario.servers {
+    if rng.chance(0.5) { continue }
+    from = 9000 + rng.below(pick(edit rng, [1, 50, 4000]))
+    until = if rng.chance(0.5) { none } else { some(from + 1 + rng.below(2000)) }
+    scenario.outages.push(Outage { server, is_crash: rng.chance(0.5), from, until })
+  }
 
   scenario
 }

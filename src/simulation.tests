@@ -1,6 +1,8 @@
 import random
 import ./crowds
 import ./parser
+import ./scenario { Visit }
+import ./schedules { Day }
 
 // A search for some days of January 1970, whose day numbers are one less.
 fn search(name: Str, server: Int, at: Str, first: Int, last: Int, more: Str = "") -> Text {
@@ -363,4 +365,95 @@ test "when all is well, a date is fetched twice at once only for a fresher answe
 
 test "a scenario always plays the same way" (seed: u32) {
   for_scenarios(seed, crowds.stormy, scenario => { expect run(scenario) == run(scenario) })
+}
+
+// The tests below bound what a takeover costs. They work their limits out from README.md, and not
+// from the servers' own.
+
+// The longest wait for a server's turn.
+fn Scenario.round(self) -> Millis { @servers * (@delay.longest + 1) }
+
+// When every waiting server knows that it's no use waiting for the server that stopped.
+fn known_lost_by(scenario: Scenario, played: Run, outage: Outage) -> Millis {
+  delay = scenario.delay.longest
+
+  // A server that quits has nothing to hand over of a piece that it has just finished, although a
+  // subscription may still be on its way.
+  has_just_finished = played.calls.any(
+    (id, call) => id.owner == outage.server
+      and call.fate is :answered(at)
+      and outage.from - 2 * delay <= at <= outage.from
+  )
+  if not outage.is_crash and not has_just_finished { return outage.from + delay }
+
+  // Its last notice arrives, three more are missed, and the next pulse finds that out.
+  outage.from + delay + (3 * 250 + delay) + 250
+}
+
+// Whether a call that could give the visitor this date was out by that time, and wasn't lost.
+fn Run.has_called_for(self, visit: Visit, day: Day, by: Millis) -> Bool {
+  @calls.any(
+    (_, call) => call.fate is not :unanswered
+      and call.piece.query == visit.request.query
+      and call.piece.days.has(day)
+      and visit.request.fresh_since <= call.piece.started <= by
+  )
+}
+
+test "after a crash or a quit, my dates are called for within one more round" (seed: u32) {
+  for_scenarios(seed, crowds.one_outage, scenario => {
+    played = run(scenario)
+    outage = scenario.outages[0]
+    known = known_lost_by(scenario, played, outage)
+    for at, answer in played.answers {
+      visit = scenario.visits[at]
+      if visit.server == outage.server and scenario.is_down(visit.server, answer.at) { continue }
+      expect answer.outcome is :complete
+
+      called_by = max(visit.arrives, known) + scenario.round()
+      for entry in answer.entries {
+        expect played.has_called_for(visit, entry.schedule.day, called_by)
+      }
+
+      // The call, its reply and the results each take one delay.
+      expect answer.at <= called_by + scenario.call_time.longest + 3 * scenario.delay.longest
+    }
+  })
+}
+
+// A second server calls again only if the first heir's call ended before it could join, since
+// nothing is cached.
+test "only a lost piece is taken over, and by one server at a time" (seed: u32) {
+  for_scenarios(seed, crowds.one_outage, scenario => {
+    played = run(scenario)
+    outage = scenario.outages[0]
+    var heir_ended = Map<PieceId, Millis>()
+    for _, call in played.calls {
+      id = call.piece.replaces else continue
+      lost = played.calls[id]
+      expect id.owner == outage.server and lost.fate is :unanswered
+      expect lost.piece.started < outage.from <= call.piece.started
+      expect call.piece.days == lost.piece.days
+      if heir_ended.get(id) is some(ended) { expect ended <= call.piece.started }
+
+      heir_ended[id] = match call.fate {
+        :answered(at) | :canceled(at) => at
+        :unanswered => panic("an heir's call ends, since only one server stops")
+      }
+    }
+  })
+}
+
+test "crashes and quits cost at most one call for each call that they cut off" (seed: u32) {
+  for_scenarios(seed, crowds.stopping_midway, scenario => {
+    played = run(scenario)
+    cut_off = played.calls.count(
+      (id, call) => call.fate is not :answered(_)
+        and scenario.outages.any(outage => outage.server == id.owner)
+    )
+    expect played.calls.size <= run(Scenario { ..scenario, outages: [] }).calls.size + cut_off
+    for at, answer in played.answers {
+      expect answer.outcome is :complete or scenario.is_down(scenario.visits[at].server, answer.at)
+    }
+  })
 }
