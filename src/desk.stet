@@ -6,8 +6,9 @@
 // have a turn takes the piece over, along with its registered visitors. An owner that gave up still
 // passes on the reply, if one comes.
 import ./fetches { Fetch, Fetches, Registration }
+import ./history { explains, has_arrived, has_received }
 import ./node { Node }
-import ./protocol { Answer, Message, Outcome, Status, Timer, pulse_interval }
+import ./protocol { Answer, Input, Message, Outcome, Status, Timer, pulse_interval }
 import ./schedules { Day, Millis, Piece, PieceId, Query, Request, Results, ServerId, VisitorId }
 import ./search { Search }
 
@@ -45,6 +46,13 @@ pub type Desk {
 
 pub fn Desk.new(query: Query) -> Desk { Desk { query, fetches: Fetches.new() } }
 
+// Whether each search was asked for, and all that it and the desk hold came in results.
+pub spec fn Desk.is_explained_by(self, history: [Input]) -> Bool {
+  (every visitor, search in @searches {
+    search.request.visitor == visitor and explains(history, search)
+  }) and every _, kept in @kept { has_received(history, kept.results) }
+}
+
 spec fn others_stay_registered(before: Fetches, after: Fetches, leaver: VisitorId) -> Bool {
   every id: PieceId, other: VisitorId {
     if other != leaver and before.is_registered(id, other) { after.is_registered(id, other) }
@@ -69,6 +77,10 @@ pub fn Desk.is_idle(self) -> Bool {
 }
 
 pub fn Desk.arrive(edit self, edit node: Node, request: Request) {
+  proved require @is_explained_by(node.history)
+  proved require has_arrived(node.history, request)
+  claim @is_explained_by(node.history)
+
   @searches[request.visitor] = Search.new(request)
   node.wake(request.deadline, @query, :deadline(request.visitor))
   @plan(edit node, request.visitor)
@@ -76,6 +88,8 @@ pub fn Desk.arrive(edit self, edit node: Node, request: Request) {
 
 // Ends a search for any reason, unless it has already ended.
 pub fn Desk.end(edit self, edit node: Node, visitor: VisitorId, outcome: Outcome) {
+  proved require @is_explained_by(node.history)
+  claim @is_explained_by(node.history)
   claim others_stay_registered(old @fetches, @fetches, visitor)
 
   search = @searches.swap_remove(visitor) else return
@@ -96,6 +110,10 @@ pub fn Desk.end(edit self, edit node: Node, visitor: VisitorId, outcome: Outcome
 }
 
 pub fn Desk.receive(edit self, edit node: Node, message: Message) {
+  proved require @is_explained_by(node.history)
+  proved require if message is :results(results) { has_received(node.history, results) }
+  claim @is_explained_by(node.history)
+
   match message {
     :notice(fetch, status) => {
       @note(edit node, fetch, status)
@@ -108,6 +126,9 @@ pub fn Desk.receive(edit self, edit node: Node, message: Message) {
 }
 
 pub fn Desk.wake(edit self, edit node: Node, timer: Timer) {
+  proved require @is_explained_by(node.history)
+  claim @is_explained_by(node.history)
+
   match timer {
     :turn => @take_turn(edit node)
     :pulse => @pulse(edit node)
@@ -118,6 +139,8 @@ pub fn Desk.wake(edit self, edit node: Node, timer: Timer) {
 
 // Handles the airline's reply to one of this server's calls.
 pub fn Desk.finish(edit self, edit node: Node, results: Frozen<Results>) {
+  proved require @is_explained_by(node.history), has_received(node.history, results)
+  claim @is_explained_by(node.history)
   claim every registration: Registration {
     if registration.server != node.id
         and not (old @fetches).underway.has(results.piece.id)
@@ -146,6 +169,8 @@ pub fn Desk.finish(edit self, edit node: Node, results: Frozen<Results>) {
 }
 
 fn Desk.share(edit self, edit node: Node, results: Frozen<Results>, subscribers: Set<ServerId>) {
+  proved require @is_explained_by(node.history), has_received(node.history, results)
+  claim @is_explained_by(node.history)
   claim every server in subscribers {
     server == node.id or node.is_sending(server, @query, :results(results))
   }
@@ -158,12 +183,16 @@ fn Desk.share(edit self, edit node: Node, results: Frozen<Results>, subscribers:
 }
 
 pub fn Desk.quit(edit self, edit node: Node) {
+  proved require @is_explained_by(node.history)
+
   for visitor in @searches.keys() { @end(edit node, visitor, :server_quit) }
   for id in @fetches.underway.keys() { @abandon(edit node, id) }
 }
 
 // Joins what's underway, and leaves the remainder for this server's turn.
 fn Desk.plan(edit self, edit node: Node, visitor: VisitorId) {
+  proved require @is_explained_by(node.history)
+
   @join_known_pieces(edit node, visitor)
   if @searches[visitor].has_gaps() {
     @needs_turn.push(visitor)
@@ -172,6 +201,9 @@ fn Desk.plan(edit self, edit node: Node, visitor: VisitorId) {
 }
 
 fn Desk.join_known_pieces(edit self, edit node: Node, visitor: VisitorId) {
+  proved require @is_explained_by(node.history)
+  claim @is_explained_by(node.history)
+
   edit search = @searches[visitor]
   var joined = List<PieceId>()
   if not search.has_gaps() { return }
@@ -186,6 +218,8 @@ fn Desk.join_known_pieces(edit self, edit node: Node, visitor: VisitorId) {
 }
 
 fn Desk.subscribe(edit self, edit node: Node, id: PieceId, visitors: [VisitorId]) {
+  proved require @is_explained_by(node.history)
+
   registrations = Map.of(
     visitors,
     visitor => (
@@ -206,6 +240,9 @@ fn Desk.book_turn(edit self, edit node: Node, earliest: Millis) {
 }
 
 fn Desk.take_turn(edit self, edit node: Node) {
+  proved require @is_explained_by(node.history)
+  claim @is_explained_by(node.history)
+
   for id, visitors in @waiters() {
     if @board[id].is_lost(node) { @recover(edit node, id, visitors) }
   }
@@ -244,6 +281,8 @@ fn Desk.waiters(self) -> Map<PieceId, List<VisitorId>> {
 
 // Finds other pieces for the visitors who were waiting on a lost one, or else takes it over.
 fn Desk.recover(edit self, edit node: Node, id: PieceId, stranded: [VisitorId]) {
+  proved require @is_explained_by(node.history)
+
   for visitor in stranded {
     @searches[visitor].release(id)
     @plan(edit node, visitor)
@@ -349,6 +388,8 @@ fn Desk.accept_subscription(
   id: PieceId,
   visitors: Map<VisitorId, Registration>,
 ) {
+  proved require @is_explained_by(node.history)
+
   if @fetches.underway.has(id) {
     for visitor, registration in visitors { @fetches.register(id, visitor, registration) }
   } else if @kept.get(id) is some(kept) {
@@ -362,6 +403,8 @@ fn Desk.accept_subscription(
 }
 
 fn Desk.use_results(edit self, edit node: Node, results: Results) {
+  proved require @is_explained_by(node.history), has_received(node.history, results)
+
   @note(edit node, Frozen.of(Fetch { piece: results.piece, registered: Map() }), :finished)
   var completed = List<VisitorId>()
   for visitor, edit search in @searches {
@@ -405,6 +448,8 @@ fn Desk.expire_registrations(edit self, edit node: Node, now: Millis) {
 
 // Repeats whatever the network may have lost, and looks for owners that have fallen silent.
 fn Desk.pulse(edit self, edit node: Node) {
+  proved require @is_explained_by(node.history)
+
   @expire_registrations(edit node, node.now)
   for fetch in @fetches.underway.values() { @announce(edit node, fetch, :underway) }
 

@@ -1,6 +1,7 @@
 // A server's identity, clock and outbox. The rules reach the world only through this.
 import ./fetches { Fetch }
-import ./protocol { Action, Answer, Cluster, Message, Timer }
+import ./history { has_received, is_right_answer, justifies }
+import ./protocol { Action, Answer, Cluster, Input, Message, Timer }
 import ./schedules { Millis, Piece, PieceId, Query, ServerId }
 
 pub type Node {
@@ -9,10 +10,14 @@ pub type Node {
   pub readonly cluster: Cluster,
   pub now: Millis = 0,
   pieces_started: Int = 0,
-  outbox: List<Action> = [],
+  pub readonly outbox: List<Action> = [],
+  pub readonly history: ProofOnly<List<Input>> = proof_only([]),
 }
+  claim every action in @outbox { justifies(@history, action) }
 
 pub fn Node.new(id: ServerId, boot: Int, cluster: Cluster) -> Node { Node { id, boot, cluster } }
+
+pub fn Node.remember(edit self, input: Input) { @history = proof_only(@history + [input]) }
 
 pub fn Node.new_piece_id(edit self) -> PieceId {
   @pieces_started += 1
@@ -20,6 +25,8 @@ pub fn Node.new_piece_id(edit self) -> PieceId {
 }
 
 pub fn Node.send(edit self, to: ServerId, query: Query, take message: Message) {
+  proved require if message is :results(results) { has_received(@history, results) }
+
   @outbox.push(:send(to, query, message))
 }
 
@@ -28,6 +35,8 @@ pub spec fn Node.is_sending(self, to: ServerId, query: Query, message: Message) 
 }
 
 pub fn Node.broadcast(edit self, query: Query, message: Message) {
+  proved require message is :notice(_, _)
+
   for peer in 1..=@cluster.servers {
     if peer != @id { @send(peer, query, message) }
   }
@@ -46,6 +55,10 @@ pub fn Node.wake(edit self, at: Millis, query: Query, timer: Timer) {
   @outbox.push(:wake(at, query, timer))
 }
 
-pub fn Node.answer(edit self, take answer: Answer) { @outbox.push(:answer(answer)) }
+pub fn Node.answer(edit self, take answer: Answer) {
+  proved require is_right_answer(@history, answer)
+
+  @outbox.push(:answer(answer))
+}
 
 pub fn Node.take_actions(edit self) -> List<Action> { replace(edit @outbox, []) }

@@ -1,6 +1,6 @@
 // What servers say to each other, and what they ask of the world around them.
 import ./fetches { Fetch, Registration }
-import ./schedules { Millis, Piece, PieceId, Query, Results, ServerId, VisitorId }
+import ./schedules { Millis, Piece, PieceId, Query, Request, Results, ServerId, VisitorId }
 import ./search { Entry }
 
 // How often an owner repeats its notices, and a subscriber its subscriptions.
@@ -49,6 +49,13 @@ pub table Outcome | text: Str {
 }
 
 pub data Answer { visitor: VisitorId, outcome: Outcome, at: Millis, entries: List<Entry> = [] }
+
+pub type Input =
+  | arrive(Request)
+  | leave(Query, VisitorId)
+  | message(Query, Message)
+  | reply(Frozen<Results>)
+  | timer(Query, Timer)
 
 pub type Action =
   | send(to: ServerId, query: Query, message: Message)

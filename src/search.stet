@@ -31,7 +31,7 @@ fn may_use(request: Request, piece: Piece) -> Bool {
 }
 
 // The same rule for the claims, which are kept apart from the code that they judge.
-spec fn suits(piece: Piece, request: Request) -> Bool {
+pub spec fn suits(piece: Piece, request: Request) -> Bool {
   piece.query.route == request.query.route
     and piece.query.filters == request.query.filters
     and not (piece.started < request.fresh_since)
@@ -154,5 +154,11 @@ pub fn Search.complete_answer(self) -> List<Entry>? {
 
 // Returns the dates that have come so far.
 pub fn Search.partial_answer(self) -> List<Entry> {
+  claim every entry in result {
+    any slot in @slots { slot == :filled(entry) }
+  }
+
+  claim every at in 1..result.size { result[at - 1].schedule.day < result[at].schedule.day }
+
   @slots.filter_map(slot => if slot is :filled(entry) { entry } else { none })
 }

@@ -1,6 +1,6 @@
 // These tests pass each message by hand, to pin down an exact order of events.
 import ./samples { economy, request, results }
-import ./schedules { Piece }
+import ./schedules { Piece, Request, VisitorId }
 
 const cluster = Cluster { servers: 2, max_delay: 9, max_call_time: 2000 }
 

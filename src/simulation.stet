@@ -2,10 +2,10 @@
 // do.
 import ./airline
 import ./network { Network }
-import ./protocol { Action, Answer, Cluster, Outcome }
+import ./protocol { Action, Answer, Cluster, Input, Outcome }
 import ./scenario { Outage, Scenario }
 import ./schedules { Millis, Piece, PieceId, Results, ServerId, VisitorId }
-import ./server { Input, Server }
+import ./server { Server }
 
 pub type Fate = unanswered | answered(Millis) | canceled(Millis)
 pub data Call { piece: Piece, fate: Fate = :unanswered }
