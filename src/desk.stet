@@ -5,10 +5,15 @@
 // results to its subscribers. If the owner gives up or falls silent, the first waiting server to
 // have a turn takes the piece over, along with its registered visitors. An owner that gave up still
 // passes on the reply, if one comes.
+part desk_terms
+
 import ./fetches { Fetch, Fetches, Registration }
 import ./history { explains, has_arrived, has_received }
 import ./node { Node }
-import ./protocol { Answer, Input, Message, Outcome, Status, Timer, pulse_interval }
+import ./protocol {
+  Action, Answer, Input, Message, Outcome, Status, Timer, cancels, cancels_nothing, completes,
+  pulse_interval,
+}
 import ./schedules { Day, Millis, Piece, PieceId, Query, Request, Results, ServerId, VisitorId }
 import ./search { Search }
 
@@ -46,40 +51,16 @@ pub type Desk {
 
 pub fn Desk.new(query: Query) -> Desk { Desk { query, fetches: Fetches.new() } }
 
-// Whether each search was asked for, and all that it and the desk hold came in results.
-pub spec fn Desk.is_explained_by(self, history: [Input]) -> Bool {
-  (every visitor, search in @searches {
-    search.request.visitor == visitor and explains(history, search)
-  }) and every _, kept in @kept { has_received(history, kept.results) }
-}
-
-spec fn others_stay_registered(before: Fetches, after: Fetches, leaver: VisitorId) -> Bool {
-  every id: PieceId, other: VisitorId {
-    if other != leaver and before.is_registered(id, other) { after.is_registered(id, other) }
-  }
-}
-
-// Whether the reply to a call that was given up is owed to the visitor's server, for as long as the
-// visitor may wait.
-spec fn owes_reply(
-  overdue: Map<PieceId, Overdue>,
-  id: PieceId,
-  registration: Registration,
-) -> Bool {
-  overdue.get(id) is some(call)
-    and call.subscribers.has(registration.server)
-    and call.until >= registration.deadline
-}
-
 // Whether the desk holds nothing that's worth remembering.
 pub fn Desk.is_idle(self) -> Bool {
-  @searches.is_empty() and @overdue.is_empty() and not @is_pulsing
+  @searches.is_empty() and @fetches.underway.is_empty() and @overdue.is_empty() and not @is_pulsing
 }
 
 pub fn Desk.arrive(edit self, edit node: Node, request: Request) {
   proved require @is_explained_by(node.history)
   proved require has_arrived(node.history, request)
   claim @is_explained_by(node.history)
+  claim spares(old self, old node, self, node, :everyone)
 
   @searches[request.visitor] = Search.new(request)
   node.wake(request.deadline, @query, :deadline(request.visitor))
@@ -90,6 +71,8 @@ pub fn Desk.arrive(edit self, edit node: Node, request: Request) {
 pub fn Desk.end(edit self, edit node: Node, visitor: VisitorId, outcome: Outcome) {
   proved require @is_explained_by(node.history)
   claim @is_explained_by(node.history)
+  spec spared = if outcome is :complete { Spared.everyone } else { Spared.all_but(visitor) }
+  claim spares(old self, old node, self, node, spared)
   claim others_stay_registered(old @fetches, @fetches, visitor)
 
   search = @searches.swap_remove(visitor) else return
@@ -113,6 +96,13 @@ pub fn Desk.receive(edit self, edit node: Node, message: Message) {
   proved require @is_explained_by(node.history)
   proved require if message is :results(results) { has_received(node.history, results) }
   claim @is_explained_by(node.history)
+  spec spared = if message is :unsubscribe(_, leaver) {
+    Spared.all_but(leaver)
+  } else {
+    Spared.everyone
+  }
+
+  claim spares(old self, old node, self, node, spared)
 
   match message {
     :notice(fetch, status) => {
@@ -128,6 +118,11 @@ pub fn Desk.receive(edit self, edit node: Node, message: Message) {
 pub fn Desk.wake(edit self, edit node: Node, timer: Timer) {
   proved require @is_explained_by(node.history)
   claim @is_explained_by(node.history)
+  claim match timer {
+    :turn => hands_over(old self, old node, self, node)
+    :deadline(visitor) => spares(old self, old node, self, node, :all_but(visitor))
+    :pulse | :forget(_) => spares(old self, old node, self, node, :everyone)
+  }
 
   match timer {
     :turn => @take_turn(edit node)
@@ -141,6 +136,7 @@ pub fn Desk.wake(edit self, edit node: Node, timer: Timer) {
 pub fn Desk.finish(edit self, edit node: Node, results: Frozen<Results>) {
   proved require @is_explained_by(node.history), has_received(node.history, results)
   claim @is_explained_by(node.history)
+  claim spares(old self, old node, self, node, :other_pieces_than(results.piece.id))
   claim every registration: Registration {
     if registration.server != node.id
         and not (old @fetches).underway.has(results.piece.id)
@@ -171,6 +167,7 @@ pub fn Desk.finish(edit self, edit node: Node, results: Frozen<Results>) {
 fn Desk.share(edit self, edit node: Node, results: Frozen<Results>, subscribers: Set<ServerId>) {
   proved require @is_explained_by(node.history), has_received(node.history, results)
   claim @is_explained_by(node.history)
+  claim cancels_nothing(old node.outbox, node.outbox)
   claim every server in subscribers {
     server == node.id or node.is_sending(server, @query, :results(results))
   }
@@ -192,6 +189,7 @@ pub fn Desk.quit(edit self, edit node: Node) {
 // Joins what's underway, and leaves the remainder for this server's turn.
 fn Desk.plan(edit self, edit node: Node, visitor: VisitorId) {
   proved require @is_explained_by(node.history)
+  claim spares(old self, old node, self, node, :everyone)
 
   @join_known_pieces(edit node, visitor)
   if @searches[visitor].has_gaps() {
@@ -203,6 +201,7 @@ fn Desk.plan(edit self, edit node: Node, visitor: VisitorId) {
 fn Desk.join_known_pieces(edit self, edit node: Node, visitor: VisitorId) {
   proved require @is_explained_by(node.history)
   claim @is_explained_by(node.history)
+  claim hands_over(old self, old node, self, node)
 
   edit search = @searches[visitor]
   var joined = List<PieceId>()
@@ -219,6 +218,8 @@ fn Desk.join_known_pieces(edit self, edit node: Node, visitor: VisitorId) {
 
 fn Desk.subscribe(edit self, edit node: Node, id: PieceId, visitors: [VisitorId]) {
   proved require @is_explained_by(node.history)
+  claim hands_over(old self, old node, self, node)
+  claim spares(old self, old node, self, node, :everyone)
 
   registrations = Map.of(
     visitors,
@@ -242,12 +243,17 @@ fn Desk.book_turn(edit self, edit node: Node, earliest: Millis) {
 fn Desk.take_turn(edit self, edit node: Node) {
   proved require @is_explained_by(node.history)
   claim @is_explained_by(node.history)
+  claim hands_over(old self, old node, self, node)
 
   for id, visitors in @waiters() {
+    invariant @is_explained_by(node.history), hands_over(old self, old node, self, node)
+
     if @board[id].is_lost(node) { @recover(edit node, id, visitors) }
   }
 
   for visitor in replace(edit @needs_turn, []) {
+    invariant @is_explained_by(node.history), hands_over(old self, old node, self, node)
+
     if not @searches.has(visitor) { continue }
     @join_known_pieces(edit node, visitor)
     gaps = @searches[visitor].gaps()
@@ -260,6 +266,8 @@ fn Desk.take_turn(edit self, edit node: Node) {
   // This comes last, so that every other server has a turn to take an overdue piece before this one
   // tries again. It may be this server's own link to the airline that's broken.
   for id in @fetches.underway.keys() {
+    invariant hands_over(old self, old node, self, node)
+
     if node.now - @fetches.underway[id].piece.started >= node.cluster.call_timeout() {
       @abandon(edit node, id)
       @book_turn(edit node, node.now + 1)
@@ -282,6 +290,8 @@ fn Desk.waiters(self) -> Map<PieceId, List<VisitorId>> {
 // Finds other pieces for the visitors who were waiting on a lost one, or else takes it over.
 fn Desk.recover(edit self, edit node: Node, id: PieceId, stranded: [VisitorId]) {
   proved require @is_explained_by(node.history)
+  claim @is_explained_by(node.history)
+  claim hands_over(old self, old node, self, node)
 
   for visitor in stranded {
     @searches[visitor].release(id)
@@ -314,6 +324,7 @@ fn Desk.start(
 }
 
 fn Desk.abandon(edit self, edit node: Node, id: PieceId) {
+  claim hands_over(old self, old node, self, node)
   claim if (old @fetches).underway.get(id) is some(given_up) {
     every _, registration in given_up.registered { owes_reply(@overdue, id, registration) }
   }
@@ -356,6 +367,8 @@ fn Desk.forget(edit self, id: PieceId, now: Millis) {
 }
 
 fn Desk.announce(edit self, edit node: Node, take fetch: Fetch, status: Status) {
+  claim cancels_nothing(old node.outbox, node.outbox)
+
   frozen = Frozen.of(fetch)
   node.broadcast(@query, :notice(frozen, status))
   @note(edit node, frozen, status)
@@ -404,6 +417,8 @@ fn Desk.accept_subscription(
 
 fn Desk.use_results(edit self, edit node: Node, results: Results) {
   proved require @is_explained_by(node.history), has_received(node.history, results)
+  claim @is_explained_by(node.history)
+  claim spares(old self, old node, self, node, :everyone)
 
   @note(edit node, Frozen.of(Fetch { piece: results.piece, registered: Map() }), :finished)
   var completed = List<VisitorId>()
@@ -434,23 +449,25 @@ fn Desk.keep_pulsing(edit self, edit node: Node) {
   node.wake(node.now + pulse_interval, @query, :pulse)
 }
 
-fn Desk.expire_registrations(edit self, edit node: Node, now: Millis) {
+fn Desk.expire_registrations(edit self, edit node: Node) {
+  claim spares(old self, old node, self, node, :everyone)
   claim every id: PieceId, visitor: VisitorId {
-    if (old @fetches).is_needed_after(id, visitor, now) {
-      @fetches.is_needed_after(id, visitor, now)
+    if (old @fetches).is_needed_after(id, visitor, node.now) {
+      @fetches.is_needed_after(id, visitor, node.now)
     }
   }
 
   for id in @fetches.underway.keys() {
-    if @fetches.expire(id, now) is some(unneeded) { @cancel(edit node, unneeded) }
+    if @fetches.expire(id, node.now) is some(unneeded) { @cancel(edit node, unneeded) }
   }
 }
 
 // Repeats whatever the network may have lost, and looks for owners that have fallen silent.
 fn Desk.pulse(edit self, edit node: Node) {
   proved require @is_explained_by(node.history)
+  claim spares(old self, old node, self, node, :everyone)
 
-  @expire_registrations(edit node, node.now)
+  @expire_registrations(edit node)
   for fetch in @fetches.underway.values() { @announce(edit node, fetch, :underway) }
 
   waiters = @waiters()

@@ -8,11 +8,16 @@ pub data Registration { server: ServerId, deadline: Millis }
 pub data Fetch { piece: Piece, registered: Map<VisitorId, Registration> }
 
 pub type Fetches { pub readonly underway: Map<PieceId, Fetch> }
+  claim every id, fetch in @underway { fetch.piece.id == id }
 
 pub fn Fetches.new() -> Fetches { Fetches { underway: Map() } }
 
 pub spec fn Fetches.is_registered(self, id: PieceId, visitor: VisitorId) -> Bool {
   @underway.get(id) is some(fetch) and fetch.registered.has(visitor)
+}
+
+pub spec fn Fetches.registration(self, id: PieceId, visitor: VisitorId) -> Registration? {
+  if @underway.get(id) is some(fetch) { fetch.registered.get(visitor) } else { none }
 }
 
 // Whether the visitor is registered, and will still be waiting after this time.
@@ -32,7 +37,7 @@ pub fn Fetches.open(edit self, take fetch: Fetch) {
 // Ends a fetch whoever is registered, because it was answered or is being handed over.
 pub fn Fetches.close(edit self, id: PieceId) -> Fetch? { @underway.swap_remove(id) }
 
-// Does nothing if the piece is no longer underway.
+// Does nothing if the piece is no longer underway, or the visitor is already registered for it.
 pub fn Fetches.register(edit self, id: PieceId, visitor: VisitorId, registration: Registration) {
   claim @is_registered(id, visitor) == (old @underway).has(id)
   claim every piece: PieceId, other: VisitorId {
@@ -40,7 +45,7 @@ pub fn Fetches.register(edit self, id: PieceId, visitor: VisitorId, registration
   }
 
   edit fetch = @underway.get(id) else return
-  fetch.registered[visitor] = registration
+  if not fetch.registered.has(visitor) { fetch.registered[visitor] = registration }
 }
 
 // Returns the fetch to cancel, if nobody is left.

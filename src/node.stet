@@ -9,7 +9,7 @@ pub type Node {
   pub readonly boot: Int,
   pub readonly cluster: Cluster,
   pub now: Millis = 0,
-  pieces_started: Int = 0,
+  pub readonly pieces_started: Int = 0,
   pub readonly outbox: List<Action> = [],
   pub readonly history: ProofOnly<List<Input>> = proof_only([]),
 }

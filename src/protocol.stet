@@ -64,6 +64,21 @@ pub type Action =
   | wake(at: Millis, query: Query, timer: Timer)
   | answer(Answer)
 
+pub spec fn cancels(actions: [Action], id: PieceId) -> Bool {
+  any action in actions { action is :cancel(canceled) and canceled == id }
+}
+
+// Whether actions were only added, and none of the new ones cancels a call.
+pub spec fn cancels_nothing(before: [Action], after: [Action]) -> Bool {
+  before.is_prefix_of(after) and every id: PieceId { cancels(after, id) == cancels(before, id) }
+}
+
+pub spec fn completes(actions: [Action], visitor: VisitorId) -> Bool {
+  any action in actions {
+    action is :answer(answer) and answer.visitor == visitor and answer.outcome is :complete
+  }
+}
+
 test "each server's turn comes a network delay after the one before" {
   cluster = Cluster { servers: 3, max_delay: 9, max_call_time: 0 }
   expect [1, 2, 3].map(server => cluster.next_turn(server, 0)) == [0, 10, 20]

@@ -1,12 +1,52 @@
 // One web server: events go in, and actions come out. It has a desk for each query that's active.
 import ./desk { Desk }
+import ./fetches { Registration }
 import ./history { justifies }
 import ./node { Node }
-import ./protocol { Action, Cluster, Input }
-import ./schedules { Millis, Query, ServerId }
+import ./protocol { Action, Cluster, Input, cancels, completes }
+import ./schedules { Millis, PieceId, Query, ServerId, VisitorId }
 
 pub type Server { node: Node, desks: Map<Query, Desk> = Map() }
   claim every _, desk in @desks { desk.is_explained_by(@node.history) }
+  claim @node.outbox.is_empty()
+
+  // No two pieces have the same id, so canceling one can't cancel another.
+  claim every query: Query, id: PieceId {
+    if @is_fetching(query, id) { id.serial <= @node.pieces_started }
+  }
+  claim every query: Query, other: Query, id: PieceId {
+    if @is_fetching(query, id) and @is_fetching(other, id) { query == other }
+  }
+
+spec fn Server.is_fetching(self, query: Query, id: PieceId) -> Bool {
+  @desks.get(query) is some(desk) and desk.is_fetching(id)
+}
+
+spec fn Server.is_registered(
+  self,
+  query: Query,
+  id: PieceId,
+  visitor: VisitorId,
+  registration: Registration,
+) -> Bool {
+  @desks.get(query) is some(desk) and desk.registration(id, visitor) == registration
+}
+
+spec fn Server.owes(self, query: Query, id: PieceId, registration: Registration) -> Bool {
+  @desks.get(query) is some(desk) and desk.owes(id, registration)
+}
+
+// Whether the input says that this visitor has left or run out of time.
+spec fn is_exit_of(input: Input, visitor: VisitorId) -> Bool {
+  match input {
+    :leave(_, who) | :timer(_, :deadline(who)) | :message(_, :unsubscribe(_, who)) => who == visitor
+    else => false
+  }
+}
+
+spec fn is_reply_to(input: Input, query: Query, id: PieceId) -> Bool {
+  input is :reply(results) and results.piece.query == query and results.piece.id == id
+}
 
 pub fn Server.new(id: ServerId, boot: Int, cluster: Cluster) -> Server {
   claim result.node.history.is_empty()
@@ -16,7 +56,23 @@ pub fn Server.new(id: ServerId, boot: Int, cluster: Cluster) -> Server {
 
 pub fn Server.handle(edit self, now: Millis, input: Input) -> List<Action> {
   claim identical(@node.history, old @node.history + [input])
+
+  // Each answer has its dates once, from results that match the search and are fresh enough.
   claim every action in result { justifies(@node.history, action) }
+
+  // Whatever anyone else does, a visitor who's still waiting stays registered and their piece isn't
+  // canceled. A turn may give the call up, and then they're owed its reply.
+  claim every query: Query, id: PieceId, visitor: VisitorId, registration: Registration {
+    if (old self).is_registered(query, id, visitor, registration)
+        and registration.deadline > now
+        and not is_exit_of(input, visitor)
+        and not completes(result, visitor)
+        and not is_reply_to(input, query, id) {
+      not cancels(result, id)
+        and (@is_registered(query, id, visitor, registration)
+          or (input is :timer(_, :turn) and @owes(query, id, registration)))
+    }
+  }
 
   @node.remember(input)
 

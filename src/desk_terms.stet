@@ -1,0 +1,90 @@
+// The terms that the claims about a desk are written in. None of this is run.
+part of desk
+
+// Whether each search was asked for, and all that it and the desk hold came in results.
+pub spec fn Desk.is_explained_by(self, history: [Input]) -> Bool {
+  (every visitor, search in @searches {
+    search.request.visitor == visitor and explains(history, search)
+  }) and every _, kept in @kept { has_received(history, kept.results) }
+}
+
+spec fn others_stay_registered(before: Fetches, after: Fetches, leaver: VisitorId) -> Bool {
+  every id: PieceId, other: VisitorId {
+    if other != leaver and before.is_registered(id, other) { after.is_registered(id, other) }
+  }
+}
+
+// Whether the reply to a call that was given up is owed to the visitor's server, for as long as the
+// visitor may wait.
+spec fn owes_reply(
+  overdue: Map<PieceId, Overdue>,
+  id: PieceId,
+  registration: Registration,
+) -> Bool {
+  overdue.get(id) is some(call)
+    and call.subscribers.has(registration.server)
+    and call.until >= registration.deadline
+}
+
+pub spec fn Desk.owes(self, id: PieceId, registration: Registration) -> Bool {
+  owes_reply(@overdue, id, registration)
+}
+
+pub spec fn Desk.registration(self, id: PieceId, visitor: VisitorId) -> Registration? {
+  @fetches.registration(id, visitor)
+}
+
+pub spec fn Desk.is_fetching(self, id: PieceId) -> Bool { @fetches.underway.has(id) }
+
+pub spec type Spared = everyone | all_but(VisitorId) | other_pieces_than(PieceId)
+
+// What any step but a turn does to the pieces. It starts none, and any that it cancels was this
+// desk's and is gone. The visitors whom it spares stay registered, if they're still waiting.
+pub spec fn spares(before: Desk, was: Node, after: Desk, node: Node, spared: Spared) -> Bool {
+  starts_none = every id: PieceId {
+    if after.is_fetching(id) { before.is_fetching(id) }
+  }
+
+  cancels_its_own = every id: PieceId {
+    if cancels(node.outbox, id) and not cancels(was.outbox, id) {
+      before.is_fetching(id) and not after.is_fetching(id)
+    }
+  }
+
+  keeps_registrations = every id: PieceId, visitor: VisitorId {
+    if before.registration(id, visitor) is some(registration)
+        and registration.deadline > node.now
+        and not completes(node.outbox, visitor)
+        and spared != :all_but(visitor)
+        and spared != :other_pieces_than(id) {
+      after.registration(id, visitor) == registration
+    }
+  }
+
+  was.outbox.is_prefix_of(node.outbox) and starts_none and cancels_its_own and keeps_registrations
+}
+
+// What a turn does to the pieces. It cancels none, and any that it starts has a new id. If it gives
+// one up, the reply is owed to everyone who was registered.
+pub spec fn hands_over(before: Desk, was: Node, after: Desk, node: Node) -> Bool {
+  starts_new_ones = was.pieces_started <= node.pieces_started and every id: PieceId {
+    if after.is_fetching(id) and not before.is_fetching(id) {
+      was.pieces_started < id.serial <= node.pieces_started
+    }
+  }
+
+  keeps_registrations = every id: PieceId, visitor: VisitorId {
+    if before.registration(id, visitor) is some(registration) {
+      after.registration(id, visitor) == registration or after.owes(id, registration)
+    }
+  }
+
+  keeps_debts = every id: PieceId, registration: Registration {
+    if before.owes(id, registration) { after.owes(id, registration) }
+  }
+
+  cancels_nothing(was.outbox, node.outbox)
+    and starts_new_ones
+    and keeps_registrations
+    and keeps_debts
+}
