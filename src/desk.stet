@@ -38,7 +38,7 @@ type Kept { results: Frozen<Results>, until: Millis }
 type Overdue { subscribers: Set<ServerId>, until: Millis }
 
 pub type Desk {
-  query: Query,
+  pub readonly query: Query,
   searches: Map<VisitorId, Search> = Map(),
   needs_turn: List<VisitorId> = [],  // The searches that had gaps, some of which may have ended.
   board: Map<PieceId, Sighting> = Map(),  // Oldest first, so a search joins what ends soonest.
@@ -103,6 +103,11 @@ pub fn Desk.receive(edit self, edit node: Node, message: Message) {
   }
 
   claim spares(old self, old node, self, node, spared)
+  claim if message is :subscribe(id, visitors) and not (old self).knows_ended(id) {
+    every visitor, registration in visitors {
+      @registration(id, visitor) is not none or @owes(id, registration)
+    }
+  }
 
   match message {
     :notice(fetch, status) => {
@@ -138,9 +143,7 @@ pub fn Desk.finish(edit self, edit node: Node, results: Frozen<Results>) {
   claim @is_explained_by(node.history)
   claim spares(old self, old node, self, node, :other_pieces_than(results.piece.id))
   claim every registration: Registration {
-    if registration.server != node.id
-        and not (old @fetches).underway.has(results.piece.id)
-        and owes_reply(old @overdue, results.piece.id, registration) {
+    if registration.server != node.id and owes_reply(old @overdue, results.piece.id, registration) {
       node.is_sending(registration.server, @query, :results(results))
     }
   }
@@ -153,12 +156,11 @@ pub fn Desk.finish(edit self, edit node: Node, results: Frozen<Results>) {
   }
 
   id = results.piece.id
+  if @overdue.swap_remove(id) is some(call) { @share(edit node, results, call.subscribers) }
   if @fetches.close(id) is some(fetch) {
     subscribers = Set.of(fetch.registered.map((_, registration) => registration.server))
     @share(edit node, results, subscribers)
     @announce(edit node, Fetch { piece: fetch.piece, registered: Map() }, :finished)
-  } else if @overdue.swap_remove(id) is some(call) {
-    @share(edit node, results, call.subscribers)
   }
 
   @use_results(edit node, results)
@@ -472,6 +474,8 @@ fn Desk.pulse(edit self, edit node: Node) {
 
   waiters = @waiters()
   for id, visitors in waiters {
+    invariant spares(old self, old node, self, node, :everyone)
+
     if @board[id].is_lost(node) {
       @book_turn(edit node, node.now)
     } else if id.owner != node.id {

@@ -36,10 +36,16 @@ pub spec fn Desk.registration(self, id: PieceId, visitor: VisitorId) -> Registra
 
 pub spec fn Desk.is_fetching(self, id: PieceId) -> Bool { @fetches.underway.has(id) }
 
+// Whether the desk remembers that the piece was answered or canceled.
+pub spec fn Desk.knows_ended(self, id: PieceId) -> Bool {
+  @kept.has(id) or @board.get(id) is some(sighting) and sighting.status is :canceled
+}
+
 pub spec type Spared = everyone | all_but(VisitorId) | other_pieces_than(PieceId)
 
 // What any step but a turn does to the pieces. It starts none, and any that it cancels was this
-// desk's and is gone. The visitors whom it spares stay registered, if they're still waiting.
+// desk's and is gone. The visitors whom it spares stay registered, or are still owed a late
+// reply, if they're still waiting.
 pub spec fn spares(before: Desk, was: Node, after: Desk, node: Node, spared: Spared) -> Bool {
   starts_none = every id: PieceId {
     if after.is_fetching(id) { before.is_fetching(id) }
@@ -61,7 +67,19 @@ pub spec fn spares(before: Desk, was: Node, after: Desk, node: Node, spared: Spa
     }
   }
 
-  was.outbox.is_prefix_of(node.outbox) and starts_none and cancels_its_own and keeps_registrations
+  keeps_debts = every id: PieceId, registration: Registration {
+    if before.owes(id, registration)
+        and registration.deadline > node.now
+        and spared != :other_pieces_than(id) {
+      after.owes(id, registration)
+    }
+  }
+
+  was.outbox.is_prefix_of(node.outbox)
+    and starts_none
+    and cancels_its_own
+    and keeps_registrations
+    and keeps_debts
 }
 
 // What a turn does to the pieces. It cancels none, and any that it starts has a new id. If it gives

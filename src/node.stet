@@ -1,7 +1,7 @@
 // A server's identity, clock and outbox. The rules reach the world only through this.
 import ./fetches { Fetch }
 import ./history { has_received, is_right_answer, justifies }
-import ./protocol { Action, Answer, Cluster, Input, Message, Timer }
+import ./protocol { Action, Answer, Cluster, Input, Message, Timer, sends }
 import ./schedules { Millis, Piece, PieceId, Query, ServerId }
 
 pub type Node {
@@ -31,7 +31,7 @@ pub fn Node.send(edit self, to: ServerId, query: Query, take message: Message) {
 }
 
 pub spec fn Node.is_sending(self, to: ServerId, query: Query, message: Message) -> Bool {
-  any action in @outbox { identical(action, Action.send(to, query, message)) }
+  sends(@outbox, to, query, message)
 }
 
 pub fn Node.broadcast(edit self, query: Query, message: Message) {

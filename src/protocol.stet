@@ -64,6 +64,10 @@ pub type Action =
   | wake(at: Millis, query: Query, timer: Timer)
   | answer(Answer)
 
+pub spec fn sends(actions: [Action], to: ServerId, query: Query, message: Message) -> Bool {
+  any action in actions { identical(action, Action.send(to, query, message)) }
+}
+
 pub spec fn cancels(actions: [Action], id: PieceId) -> Bool {
   any action in actions { action is :cancel(canceled) and canceled == id }
 }

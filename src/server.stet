@@ -3,11 +3,11 @@ import ./desk { Desk }
 import ./fetches { Registration }
 import ./history { justifies }
 import ./node { Node }
-import ./protocol { Action, Cluster, Input, cancels, completes }
-import ./schedules { Millis, PieceId, Query, ServerId, VisitorId }
+import ./protocol { Action, Cluster, Input, cancels, completes, sends }
+import ./schedules { Millis, Piece, PieceId, Query, ServerId, VisitorId }
 
 pub type Server { node: Node, desks: Map<Query, Desk> = Map() }
-  claim every _, desk in @desks { desk.is_explained_by(@node.history) }
+  claim every query, desk in @desks { desk.query == query and desk.is_explained_by(@node.history) }
   claim @node.outbox.is_empty()
 
   // No two pieces have the same id, so canceling one can't cancel another.
@@ -22,18 +22,16 @@ spec fn Server.is_fetching(self, query: Query, id: PieceId) -> Bool {
   @desks.get(query) is some(desk) and desk.is_fetching(id)
 }
 
-spec fn Server.is_registered(
-  self,
-  query: Query,
-  id: PieceId,
-  visitor: VisitorId,
-  registration: Registration,
-) -> Bool {
-  @desks.get(query) is some(desk) and desk.registration(id, visitor) == registration
+spec fn Server.registration(self, query: Query, id: PieceId, visitor: VisitorId) -> Registration? {
+  if @desks.get(query) is some(desk) { desk.registration(id, visitor) } else { none }
 }
 
 spec fn Server.owes(self, query: Query, id: PieceId, registration: Registration) -> Bool {
   @desks.get(query) is some(desk) and desk.owes(id, registration)
+}
+
+spec fn Server.knows_ended(self, query: Query, id: PieceId) -> Bool {
+  @desks.get(query) is some(desk) and desk.knows_ended(id)
 }
 
 // Whether the input says that this visitor has left or run out of time.
@@ -63,14 +61,43 @@ pub fn Server.handle(edit self, now: Millis, input: Input) -> List<Action> {
   // Whatever anyone else does, a visitor who's still waiting stays registered and their piece isn't
   // canceled. A turn may give the call up, and then they're owed its reply.
   claim every query: Query, id: PieceId, visitor: VisitorId, registration: Registration {
-    if (old self).is_registered(query, id, visitor, registration)
+    if (old self).registration(query, id, visitor) == registration
         and registration.deadline > now
         and not is_exit_of(input, visitor)
         and not completes(result, visitor)
         and not is_reply_to(input, query, id) {
       not cancels(result, id)
-        and (@is_registered(query, id, visitor, registration)
+        and (@registration(query, id, visitor) == registration
           or (input is :timer(_, :turn) and @owes(query, id, registration)))
+    }
+  }
+
+  // That debt lasts until the reply comes or their deadline passes.
+  claim every query: Query, id: PieceId, registration: Registration {
+    if (old self).owes(query, id, registration)
+        and registration.deadline > now
+        and not is_reply_to(input, query, id) {
+      @owes(query, id, registration)
+    }
+  }
+
+  // A subscription counts however late it is, unless its piece is known to have ended.
+  claim if input is :message(query, :subscribe(id, visitors))
+      and not (old self).knows_ended(query, id) {
+    every visitor, registration in visitors {
+      @registration(query, id, visitor) is not none or @owes(query, id, registration)
+    }
+  }
+
+  // A reply is sent to the server of everyone who's registered for it, or is owed it.
+  claim if input is :reply(results) and results.piece.id.boot == @node.boot {
+    Piece { query, id, .. } = results.piece
+    every visitor: VisitorId, registration: Registration {
+      if (old self).registration(query, id, visitor) == registration
+          or (old self).owes(query, id, registration) {
+        registration.server == @node.id
+          or sends(result, registration.server, query, :results(results))
+      }
     }
   }
 
