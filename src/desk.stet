@@ -11,7 +11,7 @@ import ./fetches { Fetch, Fetches, Registration }
 import ./history { explains, has_arrived, has_received }
 import ./node { Node }
 import ./protocol {
-  Action, Answer, Input, Message, Outcome, Status, Timer, cancels, cancels_nothing, completes,
+  Action, Answer, Input, Message, Outcome, Status, Timer, cancels, cancels_nothing, completes, ends,
   pulse_interval,
 }
 import ./schedules { Day, Millis, Piece, PieceId, Query, Request, Results, ServerId, VisitorId }
@@ -61,6 +61,8 @@ pub fn Desk.arrive(edit self, edit node: Node, request: Request) {
   proved require has_arrived(node.history, request)
   claim @is_explained_by(node.history)
   claim spares(old self, old node, self, node, :everyone)
+  claim @searches.has(request.visitor)
+  claim node.outbox.has(:wake(request.deadline, @query, :deadline(request.visitor)))
 
   @searches[request.visitor] = Search.new(request)
   node.wake(request.deadline, @query, :deadline(request.visitor))
@@ -74,6 +76,13 @@ pub fn Desk.end(edit self, edit node: Node, visitor: VisitorId, outcome: Outcome
   spec spared = if outcome is :complete { Spared.everyone } else { Spared.all_but(visitor) }
   claim spares(old self, old node, self, node, spared)
   claim others_stay_registered(old @fetches, @fetches, visitor)
+  claim every other: VisitorId {
+    identical(@search(other), if other == visitor { none } else { (old self).search(other) })
+  }
+
+  claim if (old @searches).has(visitor) {
+    ends(node.outbox, visitor) and if outcome is :complete { completes(node.outbox, visitor) }
+  }
 
   search = @searches.swap_remove(visitor) else return
   entries = match outcome {
@@ -103,6 +112,7 @@ pub fn Desk.receive(edit self, edit node: Node, message: Message) {
   }
 
   claim spares(old self, old node, self, node, spared)
+  claim if message is :results(results) { answers_all(old self, results, node.outbox) }
   claim if message is :subscribe(id, visitors) and not (old self).knows_ended(id) {
     every visitor, registration in visitors {
       @registration(id, visitor) is not none or @owes(id, registration)
@@ -129,6 +139,10 @@ pub fn Desk.wake(edit self, edit node: Node, timer: Timer) {
     :pulse | :forget(_) => spares(old self, old node, self, node, :everyone)
   }
 
+  claim if timer is :deadline(visitor) and (old @searches).has(visitor) {
+    ends(node.outbox, visitor) and not @searches.has(visitor)
+  }
+
   match timer {
     :turn => @take_turn(edit node)
     :pulse => @pulse(edit node)
@@ -142,6 +156,7 @@ pub fn Desk.finish(edit self, edit node: Node, results: Frozen<Results>) {
   proved require @is_explained_by(node.history), has_received(node.history, results)
   claim @is_explained_by(node.history)
   claim spares(old self, old node, self, node, :other_pieces_than(results.piece.id))
+  claim answers_all(old self, results, node.outbox)
   claim every registration: Registration {
     if registration.server != node.id and owes_reply(old @overdue, results.piece.id, registration) {
       node.is_sending(registration.server, @query, :results(results))
@@ -421,6 +436,7 @@ fn Desk.use_results(edit self, edit node: Node, results: Results) {
   proved require @is_explained_by(node.history), has_received(node.history, results)
   claim @is_explained_by(node.history)
   claim spares(old self, old node, self, node, :everyone)
+  claim answers_all(old self, results, node.outbox)
 
   @note(edit node, Frozen.of(Fetch { piece: results.piece, registered: Map() }), :finished)
   var completed = List<VisitorId>()
@@ -429,7 +445,17 @@ fn Desk.use_results(edit self, edit node: Node, results: Results) {
     if search.is_complete() { completed.push(visitor) }
   }
 
-  for visitor in completed { @end(edit node, visitor, :complete) }
+  prove every visitor, search in old @searches {
+    if search.is_completed_by(results) { completed.has(visitor) and @searches.has(visitor) }
+  }
+
+  spec filled = @searches
+  for at, visitor in completed {
+    invariant every other, _ in filled { @searches.has(other) or completes(node.outbox, other) }
+    invariant every other in completed[..at] { not @searches.has(other) }
+
+    @end(edit node, visitor, :complete)
+  }
 }
 
 fn Desk.unregister(edit self, edit node: Node, id: PieceId, visitor: VisitorId) {

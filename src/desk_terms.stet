@@ -34,6 +34,15 @@ pub spec fn Desk.registration(self, id: PieceId, visitor: VisitorId) -> Registra
   @fetches.registration(id, visitor)
 }
 
+pub spec fn Desk.search(self, visitor: VisitorId) -> Search? { @searches.get(visitor) }
+
+// Whether every search that lacked nothing but these results got its complete answer.
+pub spec fn answers_all(before: Desk, results: Results, actions: [Action]) -> Bool {
+  every visitor, search in before.searches {
+    if search.is_completed_by(results) { completes(actions, visitor) }
+  }
+}
+
 pub spec fn Desk.is_fetching(self, id: PieceId) -> Bool { @fetches.underway.has(id) }
 
 // Whether the desk remembers that the piece was answered or canceled.

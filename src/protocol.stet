@@ -77,6 +77,10 @@ pub spec fn cancels_nothing(before: [Action], after: [Action]) -> Bool {
   before.is_prefix_of(after) and every id: PieceId { cancels(after, id) == cancels(before, id) }
 }
 
+pub spec fn ends(actions: [Action], visitor: VisitorId) -> Bool {
+  any action in actions { action is :answer(answer) and answer.visitor == visitor }
+}
+
 pub spec fn completes(actions: [Action], visitor: VisitorId) -> Bool {
   any action in actions {
     action is :answer(answer) and answer.visitor == visitor and answer.outcome is :complete

@@ -37,6 +37,14 @@ pub spec fn suits(piece: Piece, request: Request) -> Bool {
     and not (piece.started < request.fresh_since)
 }
 
+// Whether the results are suitable, and have every date that the search still lacks.
+pub spec fn Search.is_completed_by(self, results: Results) -> Bool {
+  suits(results.piece, @request) and every at, slot in @slots {
+    slot is :filled(_)
+      or any schedule in results.schedules { schedule.day == @request.dates.first + at }
+  }
+}
+
 // Waits on the piece for each unplanned date that it has. Returns whether there were any.
 pub fn Search.join(edit self, piece: Piece) -> Bool {
   claim @request == old @request
@@ -94,6 +102,10 @@ pub fn Search.fill(edit self, results: Results) {
         @slots[schedule.day - @request.dates.first] is :filled(_)
       }
     }
+  }
+
+  claim if (old self).is_completed_by(results) {
+    every slot in @slots { slot is :filled(_) }
   }
 
   if not may_use(@request, results.piece) { return }

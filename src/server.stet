@@ -3,8 +3,9 @@ import ./desk { Desk }
 import ./fetches { Registration }
 import ./history { justifies }
 import ./node { Node }
-import ./protocol { Action, Cluster, Input, cancels, completes, sends }
-import ./schedules { Millis, Piece, PieceId, Query, ServerId, VisitorId }
+import ./protocol { Action, Cluster, Input, cancels, completes, ends, sends }
+import ./schedules { Millis, Piece, PieceId, Query, Results, ServerId, VisitorId }
+import ./search { Search }
 
 pub type Server { node: Node, desks: Map<Query, Desk> = Map() }
   claim every query, desk in @desks { desk.query == query and desk.is_explained_by(@node.history) }
@@ -17,6 +18,10 @@ pub type Server { node: Node, desks: Map<Query, Desk> = Map() }
   claim every query: Query, other: Query, id: PieceId {
     if @is_fetching(query, id) and @is_fetching(other, id) { query == other }
   }
+
+spec fn Server.search(self, query: Query, visitor: VisitorId) -> Search? {
+  if @desks.get(query) is some(desk) { desk.search(visitor) } else { none }
+}
 
 spec fn Server.is_fetching(self, query: Query, id: PieceId) -> Bool {
   @desks.get(query) is some(desk) and desk.is_fetching(id)
@@ -42,6 +47,15 @@ spec fn is_exit_of(input: Input, visitor: VisitorId) -> Bool {
   }
 }
 
+// The results that the input brings about a query, to a server on this boot.
+spec fn results_for(input: Input, query: Query, boot: Int) -> Results? {
+  match input {
+    :message(about, :results(results)) if about == query => results
+    :reply(results) if results.piece.query == query and results.piece.id.boot == boot => results
+    else => none
+  }
+}
+
 spec fn is_reply_to(input: Input, query: Query, id: PieceId) -> Bool {
   input is :reply(results) and results.piece.query == query and results.piece.id == id
 }
@@ -57,6 +71,26 @@ pub fn Server.handle(edit self, now: Millis, input: Input) -> List<Action> {
 
   // Each answer has its dates once, from results that match the search and are fresh enough.
   claim every action in result { justifies(@node.history, action) }
+
+  // A search is answered as soon as the last of its dates comes.
+  claim every query: Query, visitor: VisitorId {
+    if (old self).search(query, visitor) is some(search)
+        and results_for(input, query, @node.boot) is some(results)
+        and search.is_completed_by(results) {
+      completes(result, visitor)
+    }
+  }
+
+  // An arrival sets a timer for its deadline, and that timer ends the search.
+  claim if input is :arrive(request) {
+    @search(request.query, request.visitor) is not none
+      and result.has(:wake(request.deadline, request.query, :deadline(request.visitor)))
+  }
+
+  claim if input is :timer(query, :deadline(visitor))
+      and (old self).search(query, visitor) is not none {
+    ends(result, visitor) and @search(query, visitor) is none
+  }
 
   // Whatever anyone else does, a visitor who's still waiting stays registered and their piece isn't
   // canceled. A turn may give the call up, and then they're owed its reply.
