@@ -12,7 +12,7 @@ import ./history { explains, has_arrived, has_received }
 import ./node { Node }
 import ./protocol {
   Action, Answer, Input, Message, Outcome, Status, Timer, cancels, cancels_nothing, completes, ends,
-  pulse_interval,
+  pulse_interval, unsubscribes,
 }
 import ./schedules { Day, Millis, Piece, PieceId, Query, Request, Results, ServerId, VisitorId }
 import ./search { Search }
@@ -60,6 +60,7 @@ pub fn Desk.arrive(edit self, edit node: Node, request: Request) {
   proved require @is_explained_by(node.history)
   proved require has_arrived(node.history, request)
   claim @is_explained_by(node.history)
+  claim cancels_nothing(old node.outbox, node.outbox)
   claim spares(old self, old node, self, node, :everyone)
   claim @searches.has(request.visitor)
   claim node.outbox.has(:wake(request.deadline, @query, :deadline(request.visitor)))
@@ -73,6 +74,7 @@ pub fn Desk.arrive(edit self, edit node: Node, request: Request) {
 pub fn Desk.end(edit self, edit node: Node, visitor: VisitorId, outcome: Outcome) {
   proved require @is_explained_by(node.history)
   claim @is_explained_by(node.history)
+  claim withdraws_only_ended(old self, old node, self, node)
   spec spared = if outcome is :complete { Spared.everyone } else { Spared.all_but(visitor) }
   claim spares(old self, old node, self, node, spared)
   claim others_stay_registered(old @fetches, @fetches, visitor)
@@ -105,6 +107,7 @@ pub fn Desk.receive(edit self, edit node: Node, message: Message) {
   proved require @is_explained_by(node.history)
   proved require if message is :results(results) { has_received(node.history, results) }
   claim @is_explained_by(node.history)
+  claim withdraws_only_ended(old self, old node, self, node)
   spec spared = if message is :unsubscribe(_, leaver) {
     Spared.all_but(leaver)
   } else {
@@ -133,6 +136,7 @@ pub fn Desk.receive(edit self, edit node: Node, message: Message) {
 pub fn Desk.wake(edit self, edit node: Node, timer: Timer) {
   proved require @is_explained_by(node.history)
   claim @is_explained_by(node.history)
+  claim withdraws_only_ended(old self, old node, self, node)
   claim match timer {
     :turn => hands_over(old self, old node, self, node)
     :deadline(visitor) => spares(old self, old node, self, node, :all_but(visitor))
@@ -155,6 +159,7 @@ pub fn Desk.wake(edit self, edit node: Node, timer: Timer) {
 pub fn Desk.finish(edit self, edit node: Node, results: Frozen<Results>) {
   proved require @is_explained_by(node.history), has_received(node.history, results)
   claim @is_explained_by(node.history)
+  claim withdraws_only_ended(old self, old node, self, node)
   claim spares(old self, old node, self, node, :other_pieces_than(results.piece.id))
   claim answers_all(old self, results, node.outbox)
   claim every registration: Registration {
@@ -206,6 +211,7 @@ pub fn Desk.quit(edit self, edit node: Node) {
 // Joins what's underway, and leaves the remainder for this server's turn.
 fn Desk.plan(edit self, edit node: Node, visitor: VisitorId) {
   proved require @is_explained_by(node.history)
+  claim cancels_nothing(old node.outbox, node.outbox)
   claim spares(old self, old node, self, node, :everyone)
 
   @join_known_pieces(edit node, visitor)
@@ -235,6 +241,7 @@ fn Desk.join_known_pieces(edit self, edit node: Node, visitor: VisitorId) {
 
 fn Desk.subscribe(edit self, edit node: Node, id: PieceId, visitors: [VisitorId]) {
   proved require @is_explained_by(node.history)
+  claim cancels_nothing(old node.outbox, node.outbox)
   claim hands_over(old self, old node, self, node)
   claim spares(old self, old node, self, node, :everyone)
 
@@ -435,6 +442,7 @@ fn Desk.accept_subscription(
 fn Desk.use_results(edit self, edit node: Node, results: Results) {
   proved require @is_explained_by(node.history), has_received(node.history, results)
   claim @is_explained_by(node.history)
+  claim withdraws_only_ended(old self, old node, self, node)
   claim spares(old self, old node, self, node, :everyone)
   claim answers_all(old self, results, node.outbox)
 
@@ -478,6 +486,7 @@ fn Desk.keep_pulsing(edit self, edit node: Node) {
 }
 
 fn Desk.expire_registrations(edit self, edit node: Node) {
+  claim withdraws_only_ended(old self, old node, self, node)
   claim spares(old self, old node, self, node, :everyone)
   claim every id: PieceId, visitor: VisitorId {
     if (old @fetches).is_needed_after(id, visitor, node.now) {
@@ -493,6 +502,7 @@ fn Desk.expire_registrations(edit self, edit node: Node) {
 // Repeats whatever the network may have lost, and looks for owners that have fallen silent.
 fn Desk.pulse(edit self, edit node: Node) {
   proved require @is_explained_by(node.history)
+  claim withdraws_only_ended(old self, old node, self, node)
   claim spares(old self, old node, self, node, :everyone)
 
   @expire_registrations(edit node)
@@ -501,6 +511,7 @@ fn Desk.pulse(edit self, edit node: Node) {
   waiters = @waiters()
   for id, visitors in waiters {
     invariant spares(old self, old node, self, node, :everyone)
+    invariant withdraws_only_ended(old self, old node, self, node)
 
     if @board[id].is_lost(node) {
       @book_turn(edit node, node.now)

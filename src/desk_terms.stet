@@ -91,6 +91,16 @@ pub spec fn spares(before: Desk, was: Node, after: Desk, node: Node, spared: Spa
     and keeps_debts
 }
 
+// Whether no search began, and each visitor who was unsubscribed has no search here.
+pub spec fn withdraws_only_ended(before: Desk, was: Node, after: Desk, node: Node) -> Bool {
+  every visitor: VisitorId {
+    if after.searches.has(visitor) {
+      before.searches.has(visitor)
+        and unsubscribes(node.outbox, visitor) == unsubscribes(was.outbox, visitor)
+    }
+  }
+}
+
 // What a turn does to the pieces. It cancels none, and any that it starts has a new id. If it gives
 // one up, the reply is owed to everyone who was registered.
 pub spec fn hands_over(before: Desk, was: Node, after: Desk, node: Node) -> Bool {

@@ -57,6 +57,14 @@ pub type Input =
   | reply(Frozen<Results>)
   | timer(Query, Timer)
 
+pub fn Input.query(self) -> read Query {
+  match self {
+    :arrive(request) => request.query
+    :reply(results) => results.piece.query
+    :leave(about, _) | :message(about, _) | :timer(about, _) => about
+  }
+}
+
 pub type Action =
   | send(to: ServerId, query: Query, message: Message)
   | call(Piece)
@@ -72,9 +80,19 @@ pub spec fn cancels(actions: [Action], id: PieceId) -> Bool {
   any action in actions { action is :cancel(canceled) and canceled == id }
 }
 
-// Whether actions were only added, and none of the new ones cancels a call.
+pub spec fn unsubscribes(actions: [Action], visitor: VisitorId) -> Bool {
+  any action in actions {
+    action is :send(_, _, :unsubscribe(_, who)) and who == visitor
+  }
+}
+
+// Whether actions were only added, and none of the new ones cancels a call or a subscription.
 pub spec fn cancels_nothing(before: [Action], after: [Action]) -> Bool {
-  before.is_prefix_of(after) and every id: PieceId { cancels(after, id) == cancels(before, id) }
+  before.is_prefix_of(after)
+    and (every id: PieceId { cancels(after, id) == cancels(before, id) })
+    and every visitor: VisitorId {
+      unsubscribes(after, visitor) == unsubscribes(before, visitor)
+    }
 }
 
 pub spec fn ends(actions: [Action], visitor: VisitorId) -> Bool {

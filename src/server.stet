@@ -3,7 +3,7 @@ import ./desk { Desk }
 import ./fetches { Registration }
 import ./history { justifies }
 import ./node { Node }
-import ./protocol { Action, Cluster, Input, cancels, completes, ends, sends }
+import ./protocol { Action, Cluster, Input, cancels, completes, ends, sends, unsubscribes }
 import ./schedules { Millis, Piece, PieceId, Query, Results, ServerId, VisitorId }
 import ./search { Search }
 
@@ -106,6 +106,11 @@ pub fn Server.handle(edit self, now: Millis, input: Input) -> List<Action> {
     }
   }
 
+  // Nor does their own server unsubscribe them while their search goes on.
+  claim every visitor: VisitorId {
+    if unsubscribes(result, visitor) { @search(input.query(), visitor) is none }
+  }
+
   // That debt lasts until the reply comes or their deadline passes.
   claim every query: Query, id: PieceId, registration: Registration {
     if (old self).owes(query, id, registration)
@@ -139,12 +144,7 @@ pub fn Server.handle(edit self, now: Millis, input: Input) -> List<Action> {
 
   // A reply to an earlier boot's call has no connection to arrive on.
   if input is :reply(results) and results.piece.id.boot != @node.boot { return [] }
-  query = match input {
-    :arrive(request) => request.query
-    :reply(results) => results.piece.query
-    :leave(about, _) | :message(about, _) | :timer(about, _) => about
-  }
-
+  query = input.query()
   @node.now = now
   edit desk = @desks.get_or_insert_by(query, () => Desk.new(query))
   match input {
