@@ -203,9 +203,44 @@ fn Desk.share(edit self, edit node: Node, results: Frozen<Results>, subscribers:
 
 pub fn Desk.quit(edit self, edit node: Node) {
   proved require @is_explained_by(node.history)
+  claim (old node.outbox).is_prefix_of(node.outbox)
+  claim cancels_no_guest(old self, old node.outbox, node.outbox)
+  claim every id: PieceId, visitor: VisitorId {
+    if (old self).fetches_for_guest(id, visitor) { node.offers_to_all(id, visitor) }
+  }
 
-  for visitor in @searches.keys() { @end(edit node, visitor, :server_quit) }
-  for id in @fetches.underway.keys() { @abandon(edit node, id) }
+  for visitor in @searches.keys() {
+    invariant (old node.outbox).is_prefix_of(node.outbox)
+    invariant cancels_no_guest(old self, old node.outbox, node.outbox)
+    invariant every id: PieceId {
+      if @is_fetching(id) { (old self).is_fetching(id) }
+    }
+
+    invariant every id: PieceId, guest: VisitorId {
+      if (old self).fetches_for_guest(id, guest) { @fetches.is_registered(id, guest) }
+    }
+
+    @end(edit node, visitor, :server_quit)
+  }
+
+  spec ended = node.outbox
+  spec left = @fetches
+  for at, id in @fetches.underway.keys() {
+    invariant cancels_nothing(ended, node.outbox)
+    invariant every piece: PieceId, guest: VisitorId {
+      if left.is_registered(piece, guest) {
+        @fetches.is_registered(piece, guest) or node.offers_to_all(piece, guest)
+      }
+    }
+
+    invariant every piece: PieceId {
+      if @is_fetching(piece) { left.underway.has(piece) }
+    }
+
+    invariant every piece in left.underway.keys()[..at] { not @is_fetching(piece) }
+
+    @abandon(edit node, id)
+  }
 }
 
 // Joins what's underway, and leaves the remainder for this server's turn.
@@ -353,6 +388,10 @@ fn Desk.abandon(edit self, edit node: Node, id: PieceId) {
     every _, registration in given_up.registered { owes_reply(@overdue, id, registration) }
   }
 
+  claim every visitor: VisitorId {
+    if (old @fetches).is_registered(id, visitor) { node.offers_to_all(id, visitor) }
+  }
+
   fetch = @fetches.close(id) else panic("only a piece that's underway is abandoned")
   @await_late_reply(edit node, id, fetch.registered)
   @announce(edit node, fetch, :abandoned)
@@ -392,6 +431,9 @@ fn Desk.forget(edit self, id: PieceId, now: Millis) {
 
 fn Desk.announce(edit self, edit node: Node, take fetch: Fetch, status: Status) {
   claim cancels_nothing(old node.outbox, node.outbox)
+  claim if status is :abandoned {
+    every visitor, _ in fetch.registered { node.offers_to_all(fetch.piece.id, visitor) }
+  }
 
   frozen = Frozen.of(fetch)
   node.broadcast(@query, :notice(frozen, status))

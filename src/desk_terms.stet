@@ -45,6 +45,20 @@ pub spec fn answers_all(before: Desk, results: Results, actions: [Action]) -> Bo
 
 pub spec fn Desk.is_fetching(self, id: PieceId) -> Bool { @fetches.underway.has(id) }
 
+// Whether a visitor who has no search here is registered for the piece.
+pub spec fn Desk.fetches_for_guest(self, id: PieceId, visitor: VisitorId) -> Bool {
+  @fetches.is_registered(id, visitor) and not @searches.has(visitor)
+}
+
+// Whether each call that was newly canceled was the desk's, and only for its own searches.
+pub spec fn cancels_no_guest(desk: Desk, before: [Action], after: [Action]) -> Bool {
+  every id: PieceId {
+    if cancels(after, id) and not cancels(before, id) {
+      desk.is_fetching(id) and every visitor: VisitorId { not desk.fetches_for_guest(id, visitor) }
+    }
+  }
+}
+
 // Whether the desk remembers that the piece was answered or canceled.
 pub spec fn Desk.knows_ended(self, id: PieceId) -> Bool {
   @kept.has(id) or @board.get(id) is some(sighting) and sighting.status is :canceled

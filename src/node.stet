@@ -1,8 +1,8 @@
 // A server's identity, clock and outbox. The rules reach the world only through this.
 import ./fetches { Fetch }
 import ./history { has_received, is_right_answer, justifies }
-import ./protocol { Action, Answer, Cluster, Input, Message, Timer, sends }
-import ./schedules { Millis, Piece, PieceId, Query, ServerId }
+import ./protocol { Action, Answer, Cluster, Input, Message, Timer, offers, sends }
+import ./schedules { Millis, Piece, PieceId, Query, ServerId, VisitorId }
 
 pub type Node {
   pub readonly id: ServerId,
@@ -34,8 +34,13 @@ pub spec fn Node.is_sending(self, to: ServerId, query: Query, message: Message) 
   sends(@outbox, to, query, message)
 }
 
+pub spec fn Node.offers_to_all(self, id: PieceId, visitor: VisitorId) -> Bool {
+  every peer in 1..=@cluster.servers { peer == @id or offers(@outbox, peer, id, visitor) }
+}
+
 pub fn Node.broadcast(edit self, query: Query, message: Message) {
   proved require message is :notice(_, _)
+  claim every peer in 1..=@cluster.servers { peer == @id or @is_sending(peer, query, message) }
 
   for peer in 1..=@cluster.servers {
     if peer != @id { @send(peer, query, message) }

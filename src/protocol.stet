@@ -86,6 +86,16 @@ pub spec fn unsubscribes(actions: [Action], visitor: VisitorId) -> Bool {
   }
 }
 
+// Whether the server is told that the piece was abandoned, and that the visitor is waiting for it.
+pub spec fn offers(actions: [Action], to: ServerId, id: PieceId, visitor: VisitorId) -> Bool {
+  any action in actions {
+    action is :send(receiver, _, :notice(fetch, :abandoned))
+      and receiver == to
+      and fetch.piece.id == id
+      and fetch.registered.has(visitor)
+  }
+}
+
 // Whether actions were only added, and none of the new ones cancels a call or a subscription.
 pub spec fn cancels_nothing(before: [Action], after: [Action]) -> Bool {
   before.is_prefix_of(after)

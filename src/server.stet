@@ -3,7 +3,7 @@ import ./desk { Desk }
 import ./fetches { Registration }
 import ./history { justifies }
 import ./node { Node }
-import ./protocol { Action, Cluster, Input, cancels, completes, ends, sends, unsubscribes }
+import ./protocol { Action, Cluster, Input, cancels, completes, ends, offers, sends, unsubscribes }
 import ./schedules { Millis, Piece, PieceId, Query, Results, ServerId, VisitorId }
 import ./search { Search }
 
@@ -106,11 +106,6 @@ pub fn Server.handle(edit self, now: Millis, input: Input) -> List<Action> {
     }
   }
 
-  // Nor does their own server unsubscribe them while their search goes on.
-  claim every visitor: VisitorId {
-    if unsubscribes(result, visitor) { @search(input.query(), visitor) is none }
-  }
-
   // That debt lasts until the reply comes or their deadline passes.
   claim every query: Query, id: PieceId, registration: Registration {
     if (old self).owes(query, id, registration)
@@ -118,6 +113,11 @@ pub fn Server.handle(edit self, now: Millis, input: Input) -> List<Action> {
         and not is_reply_to(input, query, id) {
       @owes(query, id, registration)
     }
+  }
+
+  // A server never unsubscribes a visitor whose search goes on.
+  claim every visitor: VisitorId {
+    if unsubscribes(result, visitor) { @search(input.query(), visitor) is none }
   }
 
   // A subscription counts however late it is, unless its piece is known to have ended.
@@ -163,7 +163,30 @@ pub fn Server.handle(edit self, now: Millis, input: Input) -> List<Action> {
 pub fn Server.quit(take self, now: Millis) -> List<Action> {
   claim every action in result { justifies(@node.history, action) }
 
+  // A piece that another server's visitor is registered for isn't canceled, and every server is
+  // told.
+  claim every _, desk in @desks {
+    every id: PieceId, visitor: VisitorId {
+      if desk.fetches_for_guest(id, visitor) {
+        not cancels(result, id) and every peer in 1..=@node.cluster.servers {
+          peer == @node.id or offers(result, peer, id, visitor)
+        }
+      }
+    }
+  }
+
   @node.now = now
-  for _, edit desk in @desks { desk.quit(edit @node) }
+  spec before = self
+  for _, edit desk in @desks {
+    invariant every query, waiting in _rest { identical(before.desks.get(query), waiting) }
+    invariant every query: Query, id: PieceId, visitor: VisitorId {
+      if before.desks.get(query) is some(was) and was.fetches_for_guest(id, visitor) {
+        not cancels(@node.outbox, id) and (_rest.has(query) or @node.offers_to_all(id, visitor))
+      }
+    }
+
+    desk.quit(edit @node)
+  }
+
   @node.take_actions()
 }
