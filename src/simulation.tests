@@ -400,6 +400,23 @@ fn Run.has_called_for(self, visit: Visit, day: Day, by: Millis) -> Bool {
   )
 }
 
+// A subscription that crosses a cancellation has its dates fetched again, with or without an
+// outage. Returns when the visitor's server has heard of the last cancellation that theirs may have
+// crossed.
+fn Run.last_crossed_cancellation(self, visit: Visit, answer: Answer, delay: Millis) -> Millis? {
+  dates = visit.request.dates
+  @calls
+    .filter_map((id, call) => {
+      :canceled(at) = call.fate else return none
+      could_cross = id.owner != visit.server
+        and visit.arrives - delay <= at < answer.at
+        and call.piece.query == visit.request.query
+        and call.piece.days.any(day => dates.first <= day <= dates.last)
+      if could_cross { some(at + delay) } else { none }
+    })
+    .max()
+}
+
 test "after a crash or a quit, my dates are called for within one more round" (seed: u32) {
   for_scenarios(seed, crowds.one_outage, scenario => {
     played = run(scenario)
@@ -410,7 +427,8 @@ test "after a crash or a quit, my dates are called for within one more round" (s
       if visit.server == outage.server and scenario.is_down(visit.server, answer.at) { continue }
       expect answer.outcome is :complete
 
-      called_by = max(visit.arrives, known) + scenario.round()
+      crossed = played.last_crossed_cancellation(visit, answer, scenario.delay.longest)
+      called_by = max(max(visit.arrives, known), crossed else known) + scenario.round()
       for entry in answer.entries {
         expect played.has_called_for(visit, entry.schedule.day, called_by)
       }
