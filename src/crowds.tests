@@ -43,6 +43,11 @@ pub fn patient(edit rng: random.Rng) -> Scenario {
   scenario
 }
 
+// The same, on a network whose round trip may be longer than a silent owner is waited for.
+pub fn distant(edit rng: random.Rng) -> Scenario {
+  Scenario { ..patient(edit rng), delay: span(edit rng, 2500) }
+}
+
 // Most visitors leave early or have short deadlines.
 pub fn impatient(edit rng: random.Rng) -> Scenario {
   var scenario = patient(edit rng)
@@ -108,7 +113,7 @@ pub fn lagging(edit rng: random.Rng) -> Scenario {
 
 // Everyone is patient and the network is healthy, but one server stops while it has a call out.
 pub fn one_outage(edit rng: random.Rng) -> Scenario {
-  var scenario = patient(edit rng)
+  var scenario = if rng.chance(0.25) { distant(edit rng) } else { patient(edit rng) }
   calls = simulation.run(scenario).calls
   piece = calls.value_at(rng.below(calls.size)).piece
   from = piece.started + 1 + rng.below(scenario.call_time.longest + 2 * scenario.delay.longest + 1)

@@ -21,7 +21,9 @@ import ./search { Search }
 type Sighting { fetch: Frozen<Fetch>, status: Status, heard_at: Millis }
 
 fn Sighting.is_silent(self, node: Node) -> Bool {
-  node.now - @heard_at > node.cluster.silence_limit()
+  cluster = node.cluster
+  limit = if @status is :finished { cluster.results_limit() } else { cluster.silence_limit() }
+  node.now - @heard_at > limit
 }
 
 fn Sighting.is_joinable(self, node: Node) -> Bool { @status is :underway and not @is_silent(node) }
@@ -198,7 +200,7 @@ fn Desk.share(edit self, edit node: Node, results: Frozen<Results>, subscribers:
     if server != node.id { node.send(server, @query, :results(results)) }
   }
 
-  @kept[results.piece.id] = Kept { results, until: node.now + node.cluster.silence_limit() }
+  @kept[results.piece.id] = Kept { results, until: node.now + node.cluster.results_limit() }
 }
 
 pub fn Desk.quit(edit self, edit node: Node) {

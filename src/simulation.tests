@@ -115,6 +115,17 @@ test "a visitor who hears that a piece finished, but never gets its results, cal
   expect played.answers[1].at == 5034
 }
 
+test "on a slow network, a subscription that crosses the end of its piece gets the results" {
+  // The piece finishes at 6s, which b's server hears at 8s.
+  played = run(
+    parser.parse(
+      "delay 2s\n{search("a", 1, "0s", 1, 1)}\n{search("b", 2, "7990ms", 1, 1, "fresh=1m")}"
+    )
+  )
+  expect played.owners() == [1]
+  expect played.answers.map(answer => answer.at) == [6000, 11_990]
+}
+
 test "a reply that comes after its call was given up is still used" {
   played = play([search("a", 1, "0s", 1, 3), "fault lag=500ms"])
   expect played.answers[0].at == 3020
@@ -339,7 +350,7 @@ test "once the faults are over, everyone who's still waiting gets an answer" (se
 }
 
 test "when all is well, a date is fetched twice at once only for a fresher answer" (seed: u32) {
-  for_scenarios(seed, crowds.patient, scenario => {
+  for_scenarios(seed, each(crowds.patient, crowds.distant), scenario => {
     played = run(scenario)
     expect played.outcomes().all(outcome => outcome is :complete)
     expect played.calls.size <= scenario.visits.size
@@ -386,8 +397,10 @@ fn known_lost_by(scenario: Scenario, played: Run, outage: Outage) -> Millis {
   )
   if not outage.is_crash and not has_just_finished { return outage.from + delay }
 
-  // Its last notice arrives, three more are missed, and the next pulse finds that out.
-  outage.from + delay + (3 * 250 + delay) + 250
+  // Its last notice arrives, three more are missed, and the next pulse finds that out. A finished
+  // piece's results are also given a round trip.
+  silence = max(3 * 250 + delay, if has_just_finished { 2 * delay } else { 0 })
+  outage.from + delay + silence + 250
 }
 
 // Whether a call that could give the visitor this date was out by that time, and wasn't lost.
