@@ -49,3 +49,16 @@ test "a message can be slowed and repeated" {
   var network = Network(Scenario { delay: Span { shortest: 5, longest: 5 }, faults })
   expect network.arrivals(:server(1), :server(2), 0) == [105, 105]
 }
+
+test "a fault loses and repeats its share of the messages" {
+  (percent, fewest, most) = each((0, 0, 0), (30, 250, 350), (100, 1000, 1000))
+  var lossy = Network(Scenario { faults: [Fault { loss: percent }] })
+  var echoing = Network(Scenario { faults: [Fault { duplication: percent }] })
+  var lost = 0, repeated = 0
+  for now in 0..1000 {
+    lost += 1 - lossy.arrivals(:server(1), :airline, now).size
+    repeated += echoing.arrivals(:server(1), :airline, now).size - 1
+  }
+
+  expect fewest <= lost <= most and fewest <= repeated <= most
+}

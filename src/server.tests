@@ -170,3 +170,55 @@ test "a call that was given up is remembered until its visitors' last deadline, 
   _ = first.handle(20_000, :timer(economy(), :forget(piece.id)))
   expect first.desks.is_empty()
 }
+
+test "results are sent again until the silence limit, even to one who heard that they'd finished" {
+  var (first, second, piece) = one_piece_underway()
+  _ = second.hear(1755, first.pulse(1750))
+  _ = second.handle(1999, :arrive(request(2, 3, visitor: 2)))  // This subscription is lost.
+  _ = second.hear(2005, first.get_reply(2000, piece))
+  _ = first.pulse(2750)
+  expect answered_days(second.hear(2760, first.hear(2755, second.pulse(2750)))) == [2, 3]
+}
+
+test "a late reply is kept for a later subscription, after its piece has left the board" {
+  var (first, second, piece) = one_piece_underway()
+  _ = second.hear(1755, first.pulse(1750))
+  subscription = second.handle(2015, :arrive(request(2, 3, visitor: 2)))
+  _ = first.turn(2020)
+  _ = first.get_reply(2700, piece)
+  _ = first.pulse(3000)
+  expect answered_days(second.hear(3105, first.hear(3100, subscription))) == [2, 3]
+}
+
+test "a call is given up only once its reply is certainly overdue" {
+  var (first, _, _) = one_piece_underway()
+  _ = first.pulse(2000)
+  expect first.turn(2018).is_empty()
+  expect not first.turn(2019).is_empty()
+}
+
+test "an heir doesn't keep a piece going for a visitor of its own who has left" {
+  var (first, second, _) = one_piece_underway()
+  _ = first.hear(8, second.handle(6, :arrive(request(2, 3, visitor: 2))))
+  _ = first.hear(9, second.handle(7, :arrive(request(2, 3, visitor: 3))))
+  _ = second.hear(105, first.quit(100))
+  _ = second.leave(106, 3)
+  expect calls(second.turn(110)).size == 1
+  expect has_cancel(second.leave(120, 2))
+}
+
+test "a lost piece isn't taken over if another has the dates that were wanted from it" {
+  var (first, second, _) = one_piece_underway()
+  _ = second.handle(6, :arrive(Request { ..request(3, 3, visitor: 2), fresh_since: 6 }))
+  _ = second.turn(10)
+  _ = first.hear(102, second.handle(101, :arrive(request(3, 4, visitor: 3))))
+  _ = second.hear(105, first.quit(103))
+  expect calls(second.turn(110)).map(piece => piece.days.keys()) == [[4]]
+}
+
+test "a piece that's lost just after a turn gets another in the same millisecond" {
+  var (first, second, _) = one_piece_underway()
+  _ = first.hear(8, second.handle(6, :arrive(request(2, 4, visitor: 2))))
+  _ = second.turn(10)
+  expect second.hear(10, first.quit(9)).has(:wake(10, economy(), :turn))
+}

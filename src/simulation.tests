@@ -106,11 +106,12 @@ test "servers that can't reach each other both fetch" {
 test "a visitor who hears that a piece finished, but never gets its results, calls again" {
   // The notice gets through at 2030ms. The results that b's subscription asks for are lost.
   played = play([
-    search("a", 1, "0s", 1, 1),
+    search("a", 1, "0s", 1, each(1, 3)),
     search("b", 2, "2015ms", 1, 1),
     "fault hosts=1,2 from=2021ms until=4s loss=100%",
   ])
   expect played.owners() == [1, 2]
+  expect played.day_counts()[1] == 1 and played.calls.value_at(1).piece.replaces is none
   expect played.outcomes() == [:complete, :complete]
   expect played.answers[1].at == 5034
 }
@@ -190,6 +191,28 @@ test "waiting for a reply that was lost doesn't keep a run going until a far dea
     "fault hosts=1,airline loss=100%",
   ])
   expect played.outcomes() == [:complete, :complete]
+}
+
+test "the airline doesn't answer a canceled call" {
+  played = play([search("a", 1, "0s", 1, 1, "leave=500ms"), search("b", 1, "1s", 1, 1)])
+  expect played.calls.map((_, call) => call.fate) == [:canceled(500), :answered(3043)]
+}
+
+test "a call stays canceled if its reply was already on the way" {
+  played = play([search("a", 1, "0s", 1, 1, "leave=2015ms")])
+  expect played.calls.value_at(0).fate == :canceled(2015)
+}
+
+test "the airline answers a duplicated call once, and the first copy of its reply counts" {
+  scenario = parser.parse("delay 1ms..500ms\nfault duplicate=100%\n{search("a", 1, "0s", 1, 1)}")
+  var world = World(scenario), replies = 0
+  while world.step() {
+    if world.queue.peek()?.event is some(:call_ends(_)) { replies += 1 }
+  }
+
+  played = world.finish()
+  expect replies == 1
+  expect played.calls.value_at(0).fate == :answered(played.answers[0].at)
 }
 
 test "a server is down until the last of its outages ends" {

@@ -65,3 +65,13 @@ test "overlapping searches each pay for all of their dates" {
   scenario = parser.parse("{search}\n{search.replace("ann", "bob")}")
   expect cost(scenario) == Cost { calls: 2, dates: 6, complete: 2 }
 }
+
+test "the first copy of a call, and of its reply, is the one that counts" {
+  scenario = parser.parse("delay 0s..1s\ncall 2s\nfault duplicate=100%\n{search}")
+  var network = Network(scenario), twin = Network(scenario)
+  [call, call_again] = twin.arrivals(:server(1), :airline, 0) else panic("it's duplicated")
+  replied = min(call, call_again) + twin.draw_call_time()
+  [reply, reply_again] = twin.arrivals(:airline, :server(1), replied) else panic("it's duplicated")
+  expect call != call_again and reply != reply_again
+  expect reply_time(edit network, scenario.visits[0], 0) == min(reply, reply_again)
+}
