@@ -7,13 +7,11 @@
 // passes on the reply, if one comes.
 part desk_terms
 
+import ./actions { cancels, cancels_nothing, completes, ends, unsubscribes }
 import ./fetches { Fetch, Fetches, Registration }
 import ./history { explains, has_arrived, has_received }
 import ./node { Node }
-import ./protocol {
-  Action, Answer, Input, Message, Outcome, Status, Timer, cancels, cancels_nothing, completes, ends,
-  pulse_interval, unsubscribes,
-}
+import ./protocol { Action, Answer, Input, Message, Outcome, Status, Timer, pulse_interval }
 import ./schedules { Day, Millis, Piece, PieceId, Query, Request, Results, ServerId, VisitorId }
 import ./search { Search }
 

@@ -1,7 +1,8 @@
 // A server's identity, clock and outbox. The rules reach the world only through this.
+import ./actions { offers, sends }
 import ./fetches { Fetch }
 import ./history { has_received, is_right_answer, justifies }
-import ./protocol { Action, Answer, Cluster, Input, Message, Timer, offers, sends }
+import ./protocol { Action, Answer, Cluster, Input, Message, Timer }
 import ./schedules { Millis, Piece, PieceId, Query, ServerId, VisitorId }
 
 pub type Node {

@@ -1,9 +1,12 @@
 // One web server: events go in, and actions come out. It has a desk for each query that's active.
+part server_terms
+
+import ./actions { cancels, completes, ends, offers, sends, unsubscribes }
 import ./desk { Desk }
 import ./fetches { Registration }
 import ./history { justifies }
 import ./node { Node }
-import ./protocol { Action, Cluster, Input, cancels, completes, ends, offers, sends, unsubscribes }
+import ./protocol { Action, Cluster, Input }
 import ./schedules { Millis, Piece, PieceId, Query, Results, ServerId, VisitorId }
 import ./search { Search }
 
@@ -18,47 +21,6 @@ pub type Server { node: Node, desks: Map<Query, Desk> = Map() }
   claim every query: Query, other: Query, id: PieceId {
     if @is_fetching(query, id) and @is_fetching(other, id) { query == other }
   }
-
-spec fn Server.search(self, query: Query, visitor: VisitorId) -> Search? {
-  if @desks.get(query) is some(desk) { desk.search(visitor) } else { none }
-}
-
-spec fn Server.is_fetching(self, query: Query, id: PieceId) -> Bool {
-  @desks.get(query) is some(desk) and desk.is_fetching(id)
-}
-
-spec fn Server.registration(self, query: Query, id: PieceId, visitor: VisitorId) -> Registration? {
-  if @desks.get(query) is some(desk) { desk.registration(id, visitor) } else { none }
-}
-
-spec fn Server.owes(self, query: Query, id: PieceId, registration: Registration) -> Bool {
-  @desks.get(query) is some(desk) and desk.owes(id, registration)
-}
-
-spec fn Server.knows_ended(self, query: Query, id: PieceId) -> Bool {
-  @desks.get(query) is some(desk) and desk.knows_ended(id)
-}
-
-// Whether the input says that this visitor has left or run out of time.
-spec fn is_exit_of(input: Input, visitor: VisitorId) -> Bool {
-  match input {
-    :leave(_, who) | :timer(_, :deadline(who)) | :message(_, :unsubscribe(_, who)) => who == visitor
-    else => false
-  }
-}
-
-// The results that the input brings about a query, to a server on this boot.
-spec fn results_for(input: Input, query: Query, boot: Int) -> Results? {
-  match input {
-    :message(about, :results(results)) if about == query => results
-    :reply(results) if results.piece.query == query and results.piece.id.boot == boot => results
-    else => none
-  }
-}
-
-spec fn is_reply_to(input: Input, query: Query, id: PieceId) -> Bool {
-  input is :reply(results) and results.piece.query == query and results.piece.id == id
-}
 
 pub fn Server.new(id: ServerId, boot: Int, cluster: Cluster) -> Server {
   claim result.node.history.is_empty()

@@ -1,0 +1,43 @@
+// The terms that the claims about a server are written in. None of this is run.
+part of server
+
+spec fn Server.search(self, query: Query, visitor: VisitorId) -> Search? {
+  if @desks.get(query) is some(desk) { desk.search(visitor) } else { none }
+}
+
+spec fn Server.is_fetching(self, query: Query, id: PieceId) -> Bool {
+  @desks.get(query) is some(desk) and desk.is_fetching(id)
+}
+
+spec fn Server.registration(self, query: Query, id: PieceId, visitor: VisitorId) -> Registration? {
+  if @desks.get(query) is some(desk) { desk.registration(id, visitor) } else { none }
+}
+
+spec fn Server.owes(self, query: Query, id: PieceId, registration: Registration) -> Bool {
+  @desks.get(query) is some(desk) and desk.owes(id, registration)
+}
+
+spec fn Server.knows_ended(self, query: Query, id: PieceId) -> Bool {
+  @desks.get(query) is some(desk) and desk.knows_ended(id)
+}
+
+// Whether the input says that this visitor has left or run out of time.
+spec fn is_exit_of(input: Input, visitor: VisitorId) -> Bool {
+  match input {
+    :leave(_, who) | :timer(_, :deadline(who)) | :message(_, :unsubscribe(_, who)) => who == visitor
+    else => false
+  }
+}
+
+// The results that the input brings about a query, to a server on this boot.
+spec fn results_for(input: Input, query: Query, boot: Int) -> Results? {
+  match input {
+    :message(about, :results(results)) if about == query => results
+    :reply(results) if results.piece.query == query and results.piece.id.boot == boot => results
+    else => none
+  }
+}
+
+spec fn is_reply_to(input: Input, query: Query, id: PieceId) -> Bool {
+  input is :reply(results) and results.piece.query == query and results.piece.id == id
+}
