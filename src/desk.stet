@@ -305,14 +305,10 @@ fn Desk.take_turn(edit self, edit node: Node) {
   claim hands_over(old self, old node, self, node)
 
   for id, visitors in @waiters() {
-    invariant @is_explained_by(node.history), hands_over(old self, old node, self, node)
-
     if @board[id].is_lost(node) { @recover(edit node, id, visitors) }
   }
 
   for visitor in replace(edit @needs_turn, []) {
-    invariant @is_explained_by(node.history), hands_over(old self, old node, self, node)
-
     if not @searches.has(visitor) { continue }
     @join_known_pieces(edit node, visitor)
     gaps = @searches[visitor].gaps()
@@ -468,6 +464,12 @@ fn Desk.accept_subscription(
   visitors: Map<VisitorId, Registration>,
 ) {
   proved require @is_explained_by(node.history)
+  claim cancels_nothing(old node.outbox, node.outbox)
+  claim if not (old self).knows_ended(id) {
+    every visitor, registration in visitors {
+      @registration(id, visitor) is not none or @owes(id, registration)
+    }
+  }
 
   if @fetches.underway.has(id) {
     for visitor, registration in visitors { @fetches.register(id, visitor, registration) }
