@@ -259,7 +259,9 @@ fn Desk.plan(edit self, edit node: Node, visitor: VisitorId) {
 fn Desk.join_known_pieces(edit self, edit node: Node, visitor: VisitorId) {
   proved require @is_explained_by(node.history)
   claim @is_explained_by(node.history)
+  claim cancels_nothing(old node.outbox, node.outbox)
   claim hands_over(old self, old node, self, node)
+  claim spares(old self, old node, self, node, :everyone)
 
   edit search = @searches[visitor]
   var joined = List<PieceId>()
@@ -465,6 +467,8 @@ fn Desk.accept_subscription(
 ) {
   proved require @is_explained_by(node.history)
   claim cancels_nothing(old node.outbox, node.outbox)
+  claim hands_over(old self, old node, self, node)
+  claim spares(old self, old node, self, node, :everyone)
   claim if not (old self).knows_ended(id) {
     every visitor, registration in visitors {
       @registration(id, visitor) is not none or @owes(id, registration)
