@@ -93,6 +93,20 @@ test "a server that can't reach the airline gets its answer from one that can" {
   expect played.outcomes() == [:complete, :complete]
 }
 
+test "a piece that got no reply changes hands even if it's given up at a pulse" {
+  // A round of turns takes 250ms, so each of the first server's pulses falls on its turn.
+  scenario = parser.parse("""
+    servers 5
+    delay 49ms
+    {search("a", 1, "0s", 1, 1)}
+    {search("b", 2, "500ms", 1, 1)}
+    fault hosts=1,airline loss=100%
+    """)
+  played = run(scenario)
+  expect played.owners() == [1, 2]
+  expect played.outcomes() == [:complete, :complete]
+}
+
 test "servers that can't reach each other both fetch" {
   played = play([
     search("a", 1, "0s", 1, 3),
