@@ -140,3 +140,21 @@ pub fn stopping_midway(edit rng: random.Rng) -> Scenario {
 
   scenario
 }
+
+// Everyone is patient, but some servers can never reach the airline. In half of these a round of
+// turns takes 250ms or so, which often puts a turn and a pulse in the same millisecond.
+pub fn cut_off(edit rng: random.Rng) -> Scenario {
+  var scenario = patient(edit rng)
+  if rng.chance(0.5) {
+    longest = 250 / scenario.servers - 1
+    scenario.delay = Span { shortest: pick(edit rng, [0, longest]), longest }
+  }
+
+  for server in 1..=scenario.servers {
+    if rng.chance(0.4) {
+      scenario.faults.push(Fault { hosts: [:server(server), :airline], loss: 100 })
+    }
+  }
+
+  scenario
+}

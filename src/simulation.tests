@@ -525,3 +525,18 @@ test "crashes and quits cost at most one call for each call that they cut off" (
     }
   })
 }
+
+// The longest that a call and its reply take on a healthy network.
+fn Scenario.longest_call(self) -> Millis { @call_time.longest + 2 * @delay.longest }
+
+test "a server that got no reply tries again only once the others have had a turn" (seed: u32) {
+  for_scenarios(seed, each(crowds.cut_off, crowds.lagging), scenario => {
+    played = run(scenario)
+    for id, call in played.calls {
+      lost = call.piece.replaces else continue
+      if lost.owner != id.owner { continue }
+      overdue = played.calls[lost].piece.started + scenario.longest_call()
+      expect call.piece.started > overdue + scenario.round()
+    }
+  })
+}
