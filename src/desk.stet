@@ -307,7 +307,9 @@ fn Desk.take_turn(edit self, edit node: Node) {
   claim hands_over(old self, old node, self, node)
 
   for id, visitors in @waiters() {
-    if @board[id].is_lost(node) { @recover(edit node, id, visitors) }
+    // A pulse or a notice can bring a second turn in the millisecond that a piece was given up.
+    was_just_given_up = id.owner == node.id and @board[id].heard_at == node.now
+    if @board[id].is_lost(node) and not was_just_given_up { @recover(edit node, id, visitors) }
   }
 
   for visitor in replace(edit @needs_turn, []) {
