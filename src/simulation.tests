@@ -107,6 +107,14 @@ test "a piece that got no reply changes hands even if it's given up at a pulse" 
   expect played.outcomes() == [:complete, :complete]
 }
 
+test "a visitor isn't passed from one unanswered piece to the next" {
+  // Each of these needs a fresher piece than the last, so there's always another underway.
+  var lines = List.filled_by(10, at => search("a{at}", 1, "{at * 1500}ms", 1, 1, "fresh=1s"))
+  lines += [search("b", 2, "500ms", 1, 1), "fault hosts=1,airline loss=100%"]
+  played = play(lines)
+  expect (played.answers[10].outcome, played.answers[10].at) == (:complete, 4077)
+}
+
 test "servers that can't reach each other both fetch" {
   played = play([
     search("a", 1, "0s", 1, 3),
