@@ -158,3 +158,27 @@ pub fn cut_off(edit rng: random.Rng) -> Scenario {
 
   scenario
 }
+
+// The same, but visitors who need a fresh answer keep those servers starting new pieces.
+pub fn cut_off_and_busy(edit rng: random.Rng) -> Scenario {
+  var scenario = cut_off(edit rng)
+  cluster = simulation.cluster_of(scenario)
+  spacing = max(cluster.call_timeout() / 2, cluster.servers * (cluster.max_delay + 1))
+  for fault in scenario.faults {
+    :server(server) = fault.hosts[0] else panic("each fault is a server's link to the airline")
+    for step in 0..30 {
+      (visitor, arrives) = (scenario.visits.size, step * spacing)
+      request = Request {
+        visitor: VisitorId(visitor),
+        query: Query.new("A-B", []),
+        dates: Dates { first: 0, last: 11 },
+        fresh_since: arrives,
+        deadline: arrives + 4 * spacing,
+      }
+
+      scenario.visits.push(Visit { name: "v{visitor}", server, arrives, leaves: none, request })
+    }
+  }
+
+  scenario
+}

@@ -548,3 +548,20 @@ test "a server that got no reply tries again only once the others have had a tur
     }
   })
 }
+
+// At worst I try each server that's cut off, and its piece then passes through all that I've tried.
+test "if my server can reach the airline, those that can't don't keep me waiting" (seed: u32) {
+  for_scenarios(seed, each(crowds.cut_off, crowds.cut_off_and_busy), scenario => {
+    cut_off = scenario.faults.size
+    attempts = 1 + cut_off * (cut_off + 1) / 2
+    for at, answer in run(scenario).answers {
+      visit = scenario.visits[at]
+      if scenario.faults.any(fault => fault.hosts.has(:server(visit.server))) { continue }
+
+      // A piece is given up on its owner's turn, and taken over on another's.
+      limit = attempts * (scenario.longest_call() + 2 * scenario.round()) + scenario.round()
+      expect answer.at - visit.arrives <= limit
+      expect answer.outcome is :complete or answer.at == visit.request.deadline
+    }
+  })
+}
