@@ -32,6 +32,7 @@
 - A visitor is lost with their server, and one who arrives while it's down is turned away. Nobody is moved to another server.
 - A server can't tell a crashed peer from a cut link, so that peer's visitors keep a piece going until their deadlines.
 - Servers that can't reach each other fetch separately. That costs calls, but no answer is wrong.
+- A server can't tell a peer that's cut off from the airline from a slow airline. So when every reply is late, searches avoid more and more of the servers, which costs calls.
 - Where faults overlap, each has its own chance to lose a message, the longest lag applies, and there are at most two copies. The airline answers a duplicated call once.
 - The schedules are made up from the route, filters, date and time.
 - Times are whole milliseconds, up to 292 years, and servers are numbered up to 65,535. A run's own time grows with the simulated time for which pieces are underway.

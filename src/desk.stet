@@ -267,7 +267,9 @@ fn Desk.join_known_pieces(edit self, edit node: Node, visitor: VisitorId) {
   var joined = List<PieceId>()
   if not search.has_gaps() { return }
   for id, sighting in @board {
-    if sighting.is_joinable(node) and search.join(sighting.fetch.piece) {
+    piece = sighting.fetch.piece
+    is_trusted = id.owner == node.id or search.trusts(piece)
+    if is_trusted and sighting.is_joinable(node) and search.join(piece) {
       joined.push(id)
       if not search.has_gaps() { break }
     }
@@ -352,14 +354,16 @@ fn Desk.recover(edit self, edit node: Node, id: PieceId, stranded: [VisitorId]) 
   claim @is_explained_by(node.history)
   claim hands_over(old self, old node, self, node)
 
+  has_ended = @board[id].status is :finished | :canceled
   for visitor in stranded {
     @searches[visitor].release(id)
+    if not has_ended { @searches[visitor].blame_owner(id) }
     @plan(edit node, visitor)
   }
 
   // The other subscribers of a finished or canceled piece don't need it fetched again.
-  Sighting { fetch: lost, status, .. } = @board[id]
-  if status is :finished | :canceled { return }
+  if has_ended { return }
+  lost = @board[id].fetch
   if stranded.any(visitor => @searches[visitor].gaps().has_any(lost.piece.days)) {
     // This server's own visitors register as they join, later in this turn.
     inherited = lost.registered.filter((_, registration) => registration.server != node.id)

@@ -1,5 +1,5 @@
 // One visitor's search: which piece each date is waiting for, and what has come back so far.
-import ./schedules { Day, Piece, PieceId, Request, Results, Schedule }
+import ./schedules { Day, Piece, PieceId, Request, Results, Schedule, ServerId }
 
 // A line of an answer, with the piece that fetched it.
 pub data Entry { schedule: Schedule, source: PieceId }
@@ -12,6 +12,8 @@ pub type Search {
   pub readonly request: Request,
   pub readonly slots: List<Slot>,
   pub readonly joined: Set<PieceId> = Set(),  // The pieces whose owners should hear when it ends.
+  let_down_by: Set<ServerId> = Set(),
+  last_lost: PieceId? = none,
 }
   claim @slots.size == @request.dates.last - @request.dates.first + 1
   claim every at, slot in @slots {
@@ -82,6 +84,18 @@ pub fn Search.release(edit self, piece: PieceId) {
   for at in 0..@slots.size {
     if @slots[at] == :awaiting(piece) { @slots[at] = :unplanned }
   }
+}
+
+// Remembers that the piece's owner gave it up or fell silent.
+pub fn Search.blame_owner(edit self, piece: PieceId) {
+  @let_down_by.add(piece.owner)
+  @last_lost = piece
+}
+
+// A server that has let the search down may be unable to reach the airline, so its pieces could
+// keep the search waiting for good. A takeover is different, since those go round the servers.
+pub fn Search.trusts(self, piece: Piece) -> Bool {
+  not @let_down_by.has(piece.id.owner) or piece.replaces == @last_lost
 }
 
 // Takes each missing date from the results, whichever piece it was waiting on.
