@@ -182,3 +182,25 @@ pub fn cut_off_and_busy(edit rng: random.Rng) -> Scenario {
 
   scenario
 }
+
+// Nothing fails, but some deadlines fall just when the visitor's server would have made a call, had
+// a reply or answered them.
+pub fn last_moment(edit rng: random.Rng) -> Scenario {
+  var scenario = distant(edit rng)
+  played = simulation.run(scenario)
+  for at, edit visit in scenario.visits {
+    var moments: List<Int> = [played.answers[at].at]
+    for id, call in played.calls {
+      if id.owner != visit.server { continue }
+      moments.push(call.piece.started)
+      if call.fate is :answered(replied) { moments.push(replied) }
+    }
+
+    moments.retain(moment => visit.arrives < moment <= played.answers[at].at)
+    if not moments.is_empty() and rng.chance(0.3) {
+      visit.request.deadline = pick(edit rng, moments)
+    }
+  }
+
+  scenario
+}

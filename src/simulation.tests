@@ -297,6 +297,32 @@ test "whatever fails, each line of an answer is right, fresh and there once" (se
   })
 }
 
+test "nothing is done for me in my deadline's millisecond, or after it" (seed: u32) {
+  for_scenarios(seed, each(crowds.last_moment, crowds.stormy), scenario => {
+    played = run(scenario)
+    for at, answer in played.answers {
+      visit = scenario.visits[at]
+      if answer.outcome is :complete { expect answer.at < visit.request.deadline }
+      for entry in answer.entries {
+        if played.calls[entry.source].fate is :answered(replied) {
+          expect replied < visit.request.deadline
+        }
+      }
+    }
+
+    for id, call in played.calls {
+      expect scenario.visits.any(
+        visit => visit.server == id.owner
+          and visit.request.query == call.piece.query
+          and visit.arrives <= call.piece.started < visit.request.deadline
+          and call.piece.days.any(
+            day => visit.request.dates.first <= day <= visit.request.dates.last
+          )
+      )
+    }
+  })
+}
+
 // Returns the visitors that the next event shows to be registered for a piece.
 fn World.registrations_shown(self) -> (PieceId, List<VisitorId>)? {
   :deliver(_, :message(_, message)) = (try @queue.peek()).event else return none
