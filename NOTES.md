@@ -28,7 +28,7 @@
 - Freshness is judged once, against the search's arrival, so an answer doesn't go stale while its visitor waits.
 - A search takes a date from the first suitable results to reach its server, even from a piece that it didn't join.
 - A search that times out shows the dates that it has, and lists the rest. An answer in the deadline's own millisecond is too late.
-- Within one millisecond, outages come first, then arrivals, then visitors leaving, and then everything else.
+- Within one millisecond, outages come first, then arrivals, then visitors leaving, then deadlines, and then everything else.
 - A visitor is lost with their server, and one who arrives while it's down is turned away. Nobody is moved to another server.
 - A server can't tell a crashed peer from a cut link, so that peer's visitors keep a piece going until their deadlines.
 - Servers that can't reach each other fetch separately. That costs calls, but no answer is wrong.

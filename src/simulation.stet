@@ -25,10 +25,22 @@ type Event =
   | cancel_arrives(PieceId)
   | call_ends(Frozen<Results>)
 
-// Events at the same time happen in the order that they were scheduled.
-type Scheduled { at: Millis, order: Int, event: Event }
+// Events at the same time happen by rank, and then in the order that they were scheduled.
+fn Event.rank(self) -> Int {
+  match self {
+    :stop(_) | :restart(_) => 0
+    :arrive(_) => 1
+    :deliver(_, :leave(_, _)) => 2
+    :wake(_, _, :timer(_, :deadline(_))) => 3
+    else => 4
+  }
+}
 
-fn is_earlier(a: Scheduled, b: Scheduled) -> Bool { (a.at, a.order) < (b.at, b.order) }
+type Scheduled { at: Millis, rank: Int, order: Int, event: Event }
+
+fn is_earlier(a: Scheduled, b: Scheduled) -> Bool {
+  (a.at, a.rank, a.order) < (b.at, b.rank, b.order)
+}
 
 // The server is none while it's down.
 type Machine { server: Server?, boot: Int = 0, visitors: Set<VisitorId> = Set() }
@@ -77,9 +89,6 @@ fn World.new(scenario: Scenario) -> World {
 
   for visit in scenario.visits {
     world.schedule(visit.arrives, :arrive(visit.request.visitor))
-  }
-
-  for visit in scenario.visits {
     leaves = visit.leaves else continue
     world.schedule(
       leaves,
@@ -98,7 +107,7 @@ fn World.finish(take self) -> Run {
 
 fn World.schedule(edit self, at: Millis, take event: Event) {
   @scheduled_count += 1
-  @queue.push(Scheduled { at, order: @scheduled_count, event }, is_earlier)
+  @queue.push(Scheduled { at, rank: event.rank(), order: @scheduled_count, event }, is_earlier)
 }
 
 // Returns false if there were no more events.
