@@ -22,7 +22,7 @@
 - An owner whose own visitor leaves finishes the call for the others.
 - A call that was given up is never canceled. Its server isn't told who leaves after that, so a late reply may go to a server whose registered visitors have gone.
 - "Without sharing" replays the same searches and faults, with each search calling at once for all of its dates and again when the reply is overdue. Its random losses are drawn separately.
-- Canceled and unanswered calls count as calls. The number avoided is the difference between the two runs, so faults can make it negative, and it includes a search that timed out before its server's turn. The summary gives both runs' complete answers for that reason.
+- Canceled and unanswered calls count as calls. The number avoided is the difference between the two runs, so faults or a subscription that crosses a cancellation can make it negative, and it includes a search that timed out before its server's turn. The summary gives both runs' complete answers for that reason.
 - Nothing is cached. A search that arrives after its server has heard that a piece finished starts new work.
 - A visitor whose subscription crosses the end of its piece still gets the results. They're kept, and waited for, as long as a silent owner is or for one round trip, whichever is longer. If they don't come, the visitor's server calls for just the dates that it lacks.
 - Freshness is judged once, against the search's arrival, so an answer doesn't go stale while its visitor waits.

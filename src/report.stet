@@ -79,7 +79,7 @@ pub fn write_details<E>(scenario: Scenario, run: Run, write: fn(Str) fails E) {
   if not run.calls.is_empty() { write("\n") }
 }
 
-// Faults can make sharing cost more, and then the number avoided is negative.
+// Sharing can cost more, and then the number avoided is negative.
 fn comparison(label: Str, with_sharing: Int, without_sharing: Int) -> Text {
   "{label}: {with_sharing} ({without_sharing} without sharing), {without_sharing - with_sharing} avoided\n"
 }

@@ -149,6 +149,23 @@ test "on a slow network, a subscription that crosses the end of its piece gets t
   expect played.answers.map(answer => answer.at) == [6000, 11_990]
 }
 
+test "a subscription that crosses a cancellation can make a healthy run cost an extra call" {
+  // The results that b asked for also answer c, whose piece is canceled just as d joins it.
+  scenario = parser.parse("""
+    servers 2
+    delay 4ms
+    call 0ms
+    {search("a", 1, "35ms", 2, 2)}
+    {search("b", 2, "50ms", 1, 2)}
+    {search("c", 2, "55ms", 2, 2)}
+    {search("d", 1, "55ms", 2, 3, "fresh=0s")}
+    """)
+  played = run(scenario)
+  expect played.outcomes().all(outcome => outcome is :complete)
+  expect played.owners() == [1, 2, 2, 1, 1]
+  expect played.crossings(scenario) == 1
+}
+
 test "a reply that comes after its call was given up is still used" {
   played = play([search("a", 1, "0s", 1, 3), "fault lag=500ms"])
   expect played.answers[0].at == 3020
@@ -431,11 +448,34 @@ test "once the faults are over, everyone who's still waiting gets an answer" (se
   })
 }
 
+// A subscription that crosses a cancellation has its dates fetched again, with or without an
+// outage. Returns when the visitor's server heard of each cancellation that theirs may have
+// crossed.
+fn Run.crossed_cancellations(self, visit: Visit, answer: Answer, delay: Millis) -> List<Millis> {
+  dates = visit.request.dates
+  @calls.filter_map((id, call) => {
+    :canceled(at) = call.fate else return none
+    could_cross = id.owner != visit.server
+      and visit.arrives - delay <= at < answer.at
+      and call.piece.query == visit.request.query
+      and call.piece.days.any(day => dates.first <= day <= dates.last)
+    if could_cross { some(at + delay) } else { none }
+  })
+}
+
+// The most subscriptions that can have crossed a cancellation.
+fn Run.crossings(self, scenario: Scenario) -> Int {
+  scenario.visits.sum(visit => {
+    answer = @answers[Int(visit.request.visitor)]
+    @crossed_cancellations(visit, answer, scenario.delay.longest).size
+  })
+}
+
 test "when all is well, a date is fetched twice at once only for a fresher answer" (seed: u32) {
   for_scenarios(seed, each(crowds.patient, crowds.distant), scenario => {
     played = run(scenario)
     expect played.outcomes().all(outcome => outcome is :complete)
-    expect played.calls.size <= scenario.visits.size
+    expect played.calls.size <= scenario.visits.size + played.crossings(scenario)
 
     calls = played.calls.values()
     for position, earlier in calls {
@@ -495,23 +535,6 @@ fn Run.has_called_for(self, visit: Visit, day: Day, by: Millis) -> Bool {
   )
 }
 
-// A subscription that crosses a cancellation has its dates fetched again, with or without an
-// outage. Returns when the visitor's server has heard of the last cancellation that theirs may have
-// crossed.
-fn Run.last_crossed_cancellation(self, visit: Visit, answer: Answer, delay: Millis) -> Millis? {
-  dates = visit.request.dates
-  @calls
-    .filter_map((id, call) => {
-      :canceled(at) = call.fate else return none
-      could_cross = id.owner != visit.server
-        and visit.arrives - delay <= at < answer.at
-        and call.piece.query == visit.request.query
-        and call.piece.days.any(day => dates.first <= day <= dates.last)
-      if could_cross { some(at + delay) } else { none }
-    })
-    .max()
-}
-
 test "after a crash or a quit, my dates are called for within one more round" (seed: u32) {
   for_scenarios(seed, crowds.one_outage, scenario => {
     played = run(scenario)
@@ -522,7 +545,7 @@ test "after a crash or a quit, my dates are called for within one more round" (s
       if visit.server == outage.server and scenario.is_down(visit.server, answer.at) { continue }
       expect answer.outcome is :complete
 
-      crossed = played.last_crossed_cancellation(visit, answer, scenario.delay.longest)
+      crossed = played.crossed_cancellations(visit, answer, scenario.delay.longest).max()
       called_by = max(max(visit.arrives, known), crossed else known) + scenario.round()
       for entry in answer.entries {
         expect played.has_called_for(visit, entry.schedule.day, called_by)
