@@ -265,6 +265,18 @@ test "a server is down until the last of its outages ends" {
   expect played.outcomes() == [:server_down, :server_down, :complete]
 }
 
+test "a restarted server isn't woken by its timers from before" {
+  // The old pulses would come at 1250ms, and the new ones come at 1132 and 1382ms.
+  played = play([
+    search("z", 1, "0s", 9, 9),
+    "crash server=1 at=10ms back=20ms",
+    search("a", 1, "132ms", 1, 1, "leave=500ms"),
+    search("b", 2, "200ms", 1, 1, "wait=1s"),
+    "crash server=2 at=300ms",
+  ])
+  expect played.calls.value_at(1).fate == :canceled(1382)
+}
+
 test "an answer has to come before the deadline" {
   (wait, outcome) = each(("wait=2020ms", Outcome.timed_out), ("wait=2021ms", Outcome.complete))
   expect play([search("a", 1, "0s", 1, 1, wait)]).outcomes() == [outcome]
