@@ -122,6 +122,8 @@ pub fn Desk.receive(edit self, edit node: Node, message: Message) {
     }
   }
 
+  claim if message is :subscribe(id, visitors) { registers(old self, self, id, visitors) }
+
   match message {
     :notice(fetch, status) => {
       @note(edit node, fetch, status)
@@ -475,6 +477,7 @@ fn Desk.accept_subscription(
   claim cancels_nothing(old node.outbox, node.outbox)
   claim hands_over(old self, old node, self, node)
   claim spares(old self, old node, self, node, :everyone)
+  claim registers(old self, self, id, visitors)
   claim if not (old self).knows_ended(id) {
     every visitor, registration in visitors {
       @registration(id, visitor) is not none or @owes(id, registration)
@@ -482,7 +485,15 @@ fn Desk.accept_subscription(
   }
 
   if @fetches.underway.has(id) {
-    for visitor, registration in visitors { @fetches.register(id, visitor, registration) }
+    for visitor, registration in visitors {
+      invariant every other, given in visitors {
+        earlier = (old self).registration(id, other)
+        @registration(id, other)
+          == if _rest.has(other) { earlier } else { some(earlier else given) }
+      }
+
+      @fetches.register(id, visitor, registration)
+    }
   } else if @kept.get(id) is some(kept) {
     if not visitors.is_empty() {
       node.send(visitors.value_at(0).server, @query, :results(kept.results))

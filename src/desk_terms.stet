@@ -64,6 +64,20 @@ pub spec fn Desk.knows_ended(self, id: PieceId) -> Bool {
   @kept.has(id) or @board.get(id) is some(sighting) and sighting.status is :canceled
 }
 
+// Whether each visitor who's new to the piece was registered just as given, if it was underway.
+spec fn registers(
+  before: Desk,
+  after: Desk,
+  id: PieceId,
+  visitors: Map<VisitorId, Registration>,
+) -> Bool {
+  every visitor, registration in visitors {
+    if before.is_fetching(id) and before.registration(id, visitor) is none {
+      after.registration(id, visitor) == registration
+    }
+  }
+}
+
 pub spec type Spared = everyone | all_but(VisitorId) | other_pieces_than(PieceId)
 
 // What any step but a turn does to the pieces. It starts none, and any that it cancels was this

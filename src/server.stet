@@ -90,6 +90,16 @@ pub fn Server.handle(edit self, now: Millis, input: Input) -> List<Action> {
     }
   }
 
+  // If the piece is underway, each new visitor is registered with the server and deadline given.
+  claim if input is :message(query, :subscribe(id, visitors))
+      and (old self).is_fetching(query, id) {
+    every visitor, registration in visitors {
+      if (old self).registration(query, id, visitor) is none {
+        @registration(query, id, visitor) == registration
+      }
+    }
+  }
+
   // A reply is sent to the server of everyone who's registered for it, or is owed it.
   claim if input is :reply(results) and results.piece.id.boot == @node.boot {
     Piece { query, id, .. } = results.piece
