@@ -317,6 +317,8 @@ fn Desk.take_turn(edit self, edit node: Node) {
   }
 
   for visitor in replace(edit @needs_turn, []) {
+    invariant hands_over(old self, old node, self, node)
+
     if not @searches.has(visitor) { continue }
     @join_known_pieces(edit node, visitor)
     gaps = @searches[visitor].gaps()
@@ -380,6 +382,8 @@ fn Desk.start(
   take registered: Map<VisitorId, Registration>,
   replaces: PieceId?,
 ) {
+  claim hands_over(old self, old node, self, node)
+
   piece = Piece { id: node.new_piece_id(), query: @query, days, started: node.now, replaces }
   fetch = Fetch { piece, registered }
   node.call(fetch.piece)

@@ -81,8 +81,8 @@ spec fn registers(
 pub spec type Spared = everyone | all_but(VisitorId) | other_pieces_than(PieceId)
 
 // What any step but a turn does to the pieces. It starts none, and any that it cancels was this
-// desk's and is gone. The visitors whom it spares stay registered, or are still owed a late
-// reply, if they're still waiting.
+// desk's and is gone. The visitors whom it spares keep their searches unless they're answered, and
+// stay registered, or are still owed a late reply, if they're still waiting.
 pub spec fn spares(before: Desk, was: Node, after: Desk, node: Node, spared: Spared) -> Bool {
   starts_none = every id: PieceId {
     if after.is_fetching(id) { before.is_fetching(id) }
@@ -91,6 +91,12 @@ pub spec fn spares(before: Desk, was: Node, after: Desk, node: Node, spared: Spa
   cancels_its_own = every id: PieceId {
     if cancels(node.outbox, id) and not cancels(was.outbox, id) {
       before.is_fetching(id) and not after.is_fetching(id)
+    }
+  }
+
+  keeps_searches = every visitor: VisitorId {
+    if before.searches.has(visitor) and spared != :all_but(visitor) {
+      after.searches.has(visitor) or completes(node.outbox, visitor)
     }
   }
 
@@ -115,6 +121,7 @@ pub spec fn spares(before: Desk, was: Node, after: Desk, node: Node, spared: Spa
   was.outbox.is_prefix_of(node.outbox)
     and starts_none
     and cancels_its_own
+    and keeps_searches
     and keeps_registrations
     and keeps_debts
 }
@@ -129,13 +136,17 @@ pub spec fn withdraws_only_ended(before: Desk, was: Node, after: Desk, node: Nod
   }
 }
 
-// What a turn does to the pieces. It cancels none, and any that it starts has a new id. If it gives
-// one up, the reply is owed to everyone who was registered.
+// What a turn does. It ends no search and cancels no piece, and any that it starts has a new id. If
+// it gives one up, the reply is owed to everyone who was registered.
 pub spec fn hands_over(before: Desk, was: Node, after: Desk, node: Node) -> Bool {
   starts_new_ones = was.pieces_started <= node.pieces_started and every id: PieceId {
     if after.is_fetching(id) and not before.is_fetching(id) {
       was.pieces_started < id.serial <= node.pieces_started
     }
+  }
+
+  keeps_searches = every visitor: VisitorId {
+    if before.searches.has(visitor) { after.searches.has(visitor) }
   }
 
   keeps_registrations = every id: PieceId, visitor: VisitorId {
@@ -150,6 +161,7 @@ pub spec fn hands_over(before: Desk, was: Node, after: Desk, node: Node) -> Bool
 
   cancels_nothing(was.outbox, node.outbox)
     and starts_new_ones
+    and keeps_searches
     and keeps_registrations
     and keeps_debts
 }

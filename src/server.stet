@@ -54,6 +54,13 @@ pub fn Server.handle(edit self, now: Millis, input: Input) -> List<Action> {
     ends(result, visitor) and @search(query, visitor) is none
   }
 
+  // A search goes on until it's complete, or its visitor leaves or runs out of time.
+  claim every query: Query, visitor: VisitorId {
+    if (old self).search(query, visitor) is not none and not is_exit_of(input, visitor) {
+      @search(query, visitor) is not none or completes(result, visitor)
+    }
+  }
+
   // Whatever anyone else does, a visitor who's still waiting stays registered and their piece isn't
   // canceled. A turn may give the call up, and then they're owed its reply.
   claim every query: Query, id: PieceId, visitor: VisitorId, registration: Registration {
