@@ -20,6 +20,18 @@ pub fn Cluster.next_turn(self, server: ServerId, earliest: Millis) -> Millis {
   earliest + ((server - 1) * turn_length - earliest).floor_mod(@servers * turn_length)
 }
 
+// No two servers' turns are within a network delay of each other.
+pub proof fn turns_are_apart(
+  cluster: Cluster,
+  one: ServerId,
+  other: ServerId,
+  a: Millis,
+  b: Millis,
+) {
+  require cluster.max_delay >= 0, one < other <= cluster.servers
+  claim (cluster.next_turn(one, a) - cluster.next_turn(other, b)).abs() > cluster.max_delay
+}
+
 // How long a piece goes without news before it's given up, which allows for two lost notices.
 pub fn Cluster.silence_limit(self) -> Millis { 3 * pulse_interval + @max_delay }
 

@@ -184,6 +184,10 @@ pub fn Search.partial_answer(self) -> List<Entry> {
     any slot in @slots { slot == :filled(entry) }
   }
 
+  claim every slot in @slots {
+    if slot is :filled(entry) { result.has(entry) }
+  }
+
   claim every at in 1..result.size { result[at - 1].schedule.day < result[at].schedule.day }
 
   @slots.filter_map(slot => if slot is :filled(entry) { entry } else { none })
