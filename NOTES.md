@@ -2,6 +2,9 @@
 
 ## Open questions about the spec
 - **Can a visitor register for a call that was just given up?** Here they can. If their subscription reaches the calling server after it gave the call up and before the reply, they get the reply too.
+- **May other people's leaving keep me from ever registering?** Here it may. If a new visitor starts my piece in every round and leaves before my subscription arrives, I time out on a healthy network. Each has to leave within two network delays of their call. The alternative is for my server to call for itself after one such cancellation, which breaks rule 6, or for owners to wait before they cancel.
+- **How many servers must it suit?** Here a search waits up to a round for its turn, and meanwhile joins no piece that's announced. With 1,000 servers and the default delay, a lone search can time out before its turn, and that counts as a call avoided. The alternative is to give each route a coordinator, or to call at once and accept some duplicates.
+- **Is an answer worth more than a call when the airline is slow?** Here it is. A search avoids servers that have let it down, as it can't tell a cut link from a slow airline. With every reply 6s late, the default promotion makes about 70% more calls than it would if searches joined any piece. But then one server that's cut off from the airline could make the others' visitors time out.
 
 ## Rules that must always hold
 1. A complete answer has every date that I asked for, exactly once, and no other.
@@ -32,7 +35,6 @@
 - A visitor is lost with their server, and one who arrives while it's down is turned away. Nobody is moved to another server.
 - A server can't tell a crashed peer from a cut link, so that peer's visitors keep a piece going until their deadlines.
 - Servers that can't reach each other fetch separately. That costs calls, but no answer is wrong.
-- A server can't tell a peer that's cut off from the airline from a slow airline. So when every reply is late, searches avoid more and more of the servers, which costs calls.
 - Where faults overlap, each has its own chance to lose a message, the longest lag applies, and there are at most two copies. The airline answers a duplicated call once.
 - The schedules are made up from the route, filters, date and time.
-- Times are whole milliseconds, up to 292 years, and servers are numbered up to 65,535. A run's own time grows with the simulated time for which pieces are underway.
+- Times are whole milliseconds, up to 292 years, and servers are numbered up to 65,535. A run's own time grows with the simulated time for which pieces are underway, and for which a search without sharing would go on calling.
