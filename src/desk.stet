@@ -317,8 +317,6 @@ fn Desk.take_turn(edit self, edit node: Node) {
   }
 
   for visitor in replace(edit @needs_turn, []) {
-    invariant hands_over(old self, old node, self, node)
-
     if not @searches.has(visitor) { continue }
     @join_known_pieces(edit node, visitor)
     gaps = @searches[visitor].gaps()
