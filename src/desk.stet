@@ -529,6 +529,10 @@ fn Desk.use_results(edit self, edit node: Node, results: Results) {
     invariant every other, _ in filled { @searches.has(other) or completes(node.outbox, other) }
     invariant every other in completed[..at] { not @searches.has(other) }
 
+    // Only the visitors who are answered lose anything.
+    invariant spares(old self, old node, self, node, :everyone)
+    invariant withdraws_only_ended(old self, old node, self, node)
+
     @end(edit node, visitor, :complete)
   }
 }
