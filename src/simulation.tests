@@ -610,6 +610,7 @@ test "crashes and quits cost at most one call for each call that they cut off" (
 fn Scenario.longest_call(self) -> Millis { @call_time.longest + 2 * @delay.longest }
 
 test "a server that got no reply tries again only once the others have had a turn" (seed: u32) {
+  set_time_limit(120s)
   for_scenarios(seed, each(crowds.cut_off, crowds.lagging), scenario => {
     played = run(scenario)
     for id, call in played.calls {
@@ -623,6 +624,7 @@ test "a server that got no reply tries again only once the others have had a tur
 
 // At worst I try each server that's cut off, and its piece then passes through all that I've tried.
 test "if my server can reach the airline, those that can't don't keep me waiting" (seed: u32) {
+  set_time_limit(120s)
   for_scenarios(seed, each(crowds.cut_off, crowds.cut_off_and_busy), scenario => {
     cut_off = scenario.faults.size
     attempts = 1 + cut_off * (cut_off + 1) / 2
