@@ -1,10 +1,7 @@
 # Notes
 
 ## Open questions about the spec
-- **Can a visitor register for a call that was just given up?** Here they can. If their subscription reaches the calling server after it gave the call up and before the reply, they get the reply too.
-- **May other people's leaving keep me from ever registering?** Here it may. If a new visitor starts my piece in every round and leaves before my subscription arrives, I time out on a healthy network. Each has to leave within two network delays of their call. The alternative is for my server to call for itself after one such cancellation, which breaks rule 6, or for owners to wait before they cancel.
-- **How many servers must it suit?** Here a search waits up to a round for its turn, and meanwhile joins no piece that's announced. With 1,000 servers and the default delay, a lone search can time out before its turn, and that counts as a call avoided. The alternative is to give each route a coordinator, or to call at once and accept some duplicates.
-- **Is an answer worth more than a call when the airline is slow?** Here it is. A search avoids servers that have let it down, as it can't tell a cut link from a slow airline. With every reply 6s late, the default promotion makes about 70% more calls than it would if searches joined any piece. But then one server that's cut off from the airline could make the others' visitors time out.
+None.
 
 ## Rules that must always hold
 1. A complete answer has every date that I asked for, exactly once, and no other.
@@ -16,18 +13,34 @@
 7. The same scenario always gives the same report, and its count of calls is the number that the servers really made.
 8. If a call that I registered for is answered, its server stays up and our link is healthy, I get its dates one network delay later at most, unless my search has ended.
 9. Late results never give me a date twice, or one that's older than I allowed.
+10. I never wait for a date that my server was keeping, fresh enough for me, when I arrived.
+11. Kept or not, no date comes twice, or for another route or filters, or older than I allowed.
+12. If my server knew of a change when I arrived, I get nothing for that route from a call that started before the change.
 
 ## Other rules
 - A call is one piece: a route, its filters and a set of dates, which may have gaps. The report also counts the dates that were fetched.
 - Filters match only when they're the same set. A search for `nonstop` doesn't join an unfiltered piece and sift its results.
 - The servers' clocks agree.
 - A visitor is registered from when the piece's owner hears of them, until they leave, get their answer or pass their deadline. A subscription that's still on the network doesn't stop a cancellation, and that visitor's dates are fetched again.
+- A visitor can register for a call that was just given up. If their subscription reaches the calling server before the reply, they get the reply too.
+- A stream of visitors who each leave within two network delays of their call can keep another from ever registering, so that they time out on a healthy network.
+- A search waits up to a round for its server's turn, and meanwhile joins no piece that's announced. With 1,000 servers and the default delay, a lone search can time out before its turn.
+- A search avoids servers that have let it down, as it can't tell a cut link from a slow airline. That costs calls: about 70% more in the default promotion, if every reply is 6s late.
 - An owner whose own visitor leaves finishes the call for the others.
 - A call that was given up is never canceled. Its server isn't told who leaves after that, so a late reply may go to a server whose registered visitors have gone.
-- "Without sharing" replays the same searches and faults, with each search calling at once for all of its dates and again when the reply is overdue. Its random losses are drawn separately.
+- "Without sharing" replays the same searches and faults, with each search calling at once for all of its dates and again when the reply is overdue. It keeps nothing and ignores changes, and its random losses are drawn separately.
 - Canceled and unanswered calls count as calls. The number avoided is the difference between the two runs, so faults or a subscription that crosses a cancellation can make it negative, and it includes a search that timed out before its server's turn. The summary gives both runs' complete answers for that reason.
-- Nothing is cached. A search that arrives after its server has heard that a piece finished starts new work.
-- A visitor whose subscription crosses the end of its piece still gets the results. They're kept, and waited for, as long as a silent owner is or for one round trip, whichever is longer. If they don't come, the visitor's server calls for just the dates that it lacks.
+- Results are kept for `keep` from their call's start, and are gone at exactly that age. The default keeps nothing.
+- A reply that's young enough to keep is sent once to every other server, even if it's late, nobody is waiting, or its call was canceled while it was on the way. A lost copy isn't made up for, and a duplicated reply isn't sent on again.
+- A server keeps any results that reach it young enough, including those that it's sent for a subscription. It never asks for kept results, and has none after a restart.
+- Of the kept results for a date, the call that started last wins. On a tie, the first to come stays.
+- An arriving search takes every kept date that's fresh enough, even if a newer call is underway, and a date once taken stays. For its other dates it can't join a piece that its server knows has finished. A takeover still calls for the whole piece.
+- A change is one message from the airline to each server. Once a server has heard, calls for that route that started before the change's `at` are too old for the searches that arrive there afterwards, whatever their filters and dates. The latest `at` counts, and a restart forgets it.
+- A search that arrives in the same millisecond as the news of a change came before it.
+- Kept results and changes travel on the same network as everything else, so sending them shifts the random delays and losses of later messages.
+- Only a date that was taken on arrival is reported as kept, and only if its line is shown: a visitor who leaves has no lines.
+- A wait runs from arrival to answer, and only complete searches count. Of N waits, shortest first, the median is number N/2 and 95% is number 0.95 × N, both rounded up.
+- A visitor whose subscription crosses the end of its piece still gets the results. Whatever `keep` says, they're held for that, and waited for, as long as a silent owner is or for one round trip, whichever is longer. If they don't come, the visitor's server calls for just the dates that it lacks.
 - Freshness is judged once, against the search's arrival, so an answer doesn't go stale while its visitor waits.
 - A search takes a date from the first suitable results to reach its server, even from a piece that it didn't join.
 - A search that times out shows the dates that it has, and lists the rest. An answer in the deadline's own millisecond is too late.
