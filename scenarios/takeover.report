@@ -21,3 +21,5 @@ call 4: server 2 at 1.785s, LHR-JFK 2027-03-01..2027-03-04, replaces call 1, ans
 searches: 5, 3 complete, 1 timed out, 1 left (4 complete without sharing)
 calls: 4 (5 without sharing), 1 avoided
 dates fetched: 11 (13 without sharing), 2 avoided
+waits: median 3.438s, 95% 3.622s, longest 3.622s
+waits without sharing: median 2.024s, 95% 2.033s, longest 2.033s

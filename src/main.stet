@@ -47,7 +47,7 @@ fn run(options: RunOptions) {
   played = simulation.run(scenario)
   io.with_stdout(add => {
     if not options.summary { report.write_details(scenario, played, lines => add(lines)) }
-    add(report.summary(played, unshared.cost(scenario)))
+    add(report.summary(scenario, played, unshared.cost(scenario)))
   }) catch e {
     fail Failure.write_failed("{e}")
   }

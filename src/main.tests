@@ -28,6 +28,14 @@ test "the summary is the end of the report" with scenarios {
   })
 }
 
+test "only complete searches have waits" with scenarios {
+  search = "search ann server=1 at=0s route=LHR-JFK dates=2027-03-01"
+  with_tool(() => {
+    expect run_command("run", input: each("", "{search} wait=1s", "{search} leave=1s")).stdout
+      .ends_with("avoided\nwaits: none\nwaits without sharing: none\n")
+  })
+}
+
 test "each exit code" with scenarios {
   with_tool(() => {
     expect run_command("run", input: "\nservers none") == CommandResult {
@@ -97,6 +105,8 @@ test "a late reply answers the visitors on every server" with scenarios {
     searches: 6, 6 complete (6 complete without sharing)
     calls: 2 (12 without sharing), 10 avoided
     dates fetched: 2 (12 without sharing), 10 avoided
+    waits: median 1.930s, 95% 2.220s, longest 2.220s
+    waits without sharing: median 2.220s, 95% 2.220s, longest 2.220s
     """
   expect_report(scenario, report)
 }
@@ -120,6 +130,8 @@ test "a late reply is passed on after the caller's own visitor has left" with sc
     searches: 2, 1 complete, 1 left (1 complete without sharing)
     calls: 2 (3 without sharing), 1 avoided
     dates fetched: 2 (3 without sharing), 1 avoided
+    waits: median 2.130s, 95% 2.130s, longest 2.130s
+    waits without sharing: median 2.220s, 95% 2.220s, longest 2.220s
     """
   expect_report(scenario, report)
 }
@@ -143,6 +155,8 @@ test "a reply is passed on long after its call was given up" with scenarios {
     searches: 2, 1 complete, 1 left (1 complete without sharing)
     calls: 2 (3 without sharing), 1 avoided
     dates fetched: 2 (3 without sharing), 1 avoided
+    waits: median 3.730s, 95% 3.730s, longest 3.730s
+    waits without sharing: median 3.820s, 95% 3.820s, longest 3.820s
     """
   expect_report(scenario, report)
 }
@@ -171,6 +185,8 @@ test "a late reply isn't given to a visitor who needs a fresher one" with scenar
     searches: 3, 3 complete (3 complete without sharing)
     calls: 3 (6 without sharing), 3 avoided
     dates fetched: 3 (6 without sharing), 3 avoided
+    waits: median 2.220s, 95% 2.221s, longest 2.221s
+    waits without sharing: median 2.220s, 95% 2.220s, longest 2.220s
     """
   expect_report(scenario, report)
 }
@@ -195,6 +211,8 @@ test "a late reply that arrives at the deadline is too late" with scenarios {
     searches: 2, 1 complete, 1 timed out (1 complete without sharing)
     calls: 2 (4 without sharing), 2 avoided
     dates fetched: 2 (4 without sharing), 2 avoided
+    waits: median 2.220s, 95% 2.220s, longest 2.220s
+    waits without sharing: median 2.220s, 95% 2.220s, longest 2.220s
     """
   expect_report(scenario, report)
 }
@@ -220,6 +238,8 @@ test "if the caller crashes before a late reply, the replacement call answers" w
     searches: 2, 1 complete, 1 left (1 complete without sharing)
     calls: 3 (3 without sharing), 0 avoided
     dates fetched: 3 (3 without sharing), 0 avoided
+    waits: median 4.155s, 95% 4.155s, longest 4.155s
+    waits without sharing: median 2.220s, 95% 2.220s, longest 2.220s
     """
   expect_report(scenario, report)
 }

@@ -5,6 +5,7 @@ import ./scenario { Scenario, Visit }
 import ./schedules { Day, Millis, PieceId, Query }
 import ./simulation { Call, Run }
 import ./unshared { Cost }
+import ./waits
 
 fn seconds(at: Millis) -> Text { "{at / 1000}.{(at % 1000).zero_pad(3)}s" }
 
@@ -84,7 +85,22 @@ fn comparison(label: Str, with_sharing: Int, without_sharing: Int) -> Text {
   "{label}: {with_sharing} ({without_sharing} without sharing), {without_sharing - with_sharing} avoided\n"
 }
 
-pub fn summary(run: Run, without_sharing: Cost) -> Text {
+fn waits_line(label: Str, times: [Millis]) -> Text {
+  figures = waits.summarize(times) else return "{label}: none\n"
+  "{label}: median {seconds(figures.median)}, 95% {seconds(figures.percentile_95)}, "
+    + "longest {seconds(figures.longest)}\n"
+}
+
+fn complete_waits(scenario: Scenario, run: Run) -> List<Millis> {
+  var times = List<Millis>()
+  for at, answer in run.answers {
+    if answer.outcome is :complete { times.push(answer.at - scenario.visits[at].arrives) }
+  }
+
+  times
+}
+
+pub fn summary(scenario: Scenario, run: Run, without_sharing: Cost) -> Text {
   var text = "searches: {run.answers.size}"
   for outcome in Outcome.all {
     count = run.answers.count(answer => answer.outcome == outcome)
@@ -93,9 +109,11 @@ pub fn summary(run: Run, without_sharing: Cost) -> Text {
 
   var dates = 0
   for _, call in run.calls { dates += call.piece.days.size }
-  text += " ({without_sharing.complete} complete without sharing)\n"
+  text += " ({without_sharing.waits.size} complete without sharing)\n"
   text += comparison("calls", run.calls.size, without_sharing.calls)
-  text + comparison("dates fetched", dates, without_sharing.dates)
+  text += comparison("dates fetched", dates, without_sharing.dates)
+  text += waits_line("waits", complete_waits(scenario, run))
+  text + waits_line("waits without sharing", without_sharing.waits)
 }
 
 expect date_ranges([0, 1, 2, 4, 6, 7]) == "1970-01-01..1970-01-03,1970-01-05,1970-01-07..1970-01-08"

@@ -5,7 +5,8 @@ import ./scenario { Scenario, Visit }
 import ./schedules { Millis }
 import ./simulation
 
-pub data Cost { calls: Int = 0, dates: Int = 0, complete: Int = 0 }
+// There's a wait for each complete search.
+pub data Cost { calls: Int = 0, dates: Int = 0, waits: List<Millis> = [] }
 
 // When the search ends if no answer comes.
 fn cutoff(scenario: Scenario, visit: Visit) -> Millis {
@@ -41,7 +42,7 @@ pub fn cost(scenario: Scenario) -> Cost {
       now += simulation.cluster_of(scenario).call_timeout()
     }
 
-    if is_complete { total.complete += 1 }
+    if is_complete { total.waits.push(end - visit.arrives) }
   }
 
   total

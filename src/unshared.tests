@@ -24,7 +24,8 @@ test "a lone search costs the same, shared or not" {
     ("\nfault loss=100%", 5, 0),
   )
   scenario = parser.parse("{search} {more}")
-  expect cost(scenario) == Cost { calls, dates: 3 * calls, complete }
+  alone = cost(scenario)
+  expect (alone.calls, alone.dates, alone.waits.size) == (calls, 3 * calls, complete)
   played = simulation.run(scenario)
   expect played.calls.size == calls
   expect played.answers.count(answer => answer.outcome is :complete) == complete
@@ -54,7 +55,8 @@ test "the cost without sharing is what the searches cost when each is played alo
       played = simulation.run(Scenario { ..scenario, visits: [alone] })
       total.calls += played.calls.size
       for _, call in played.calls { total.dates += call.piece.days.size }
-      if played.answers[0].outcome is :complete { total.complete += 1 }
+      answer = played.answers[0]
+      if answer.outcome is :complete { total.waits.push(answer.at - visit.arrives) }
     }
 
     expect cost(scenario) == total
@@ -62,8 +64,13 @@ test "the cost without sharing is what the searches cost when each is played alo
 }
 
 test "overlapping searches each pay for all of their dates" {
-  scenario = parser.parse("{search}\n{search.replace("ann", "bob")}")
-  expect cost(scenario) == Cost { calls: 2, dates: 6, complete: 2 }
+  scenario = parser.parse("delay 10ms\n{search}\n{search.replace("ann", "bob")}")
+  expect cost(scenario) == Cost { calls: 2, dates: 6, waits: [2020, 2020] }
+}
+
+test "a wait ends with the first reply to come, from whichever call" {
+  (fault, wait) = each(("loss=100%", 4041), ("lag=1s", 3020), ("lag=3s", 4041))
+  expect cost(parser.parse("delay 10ms\n{search}\nfault until=1s {fault}")).waits == [wait]
 }
 
 test "the first copy of a call, and of its reply, is the one that counts" {

@@ -4,7 +4,7 @@ set -eu
 
 "$PROGRAM" promotion --visitors 50000 --faults > scenario
 "$PROGRAM" run scenario > report
-tail -3 report
+tail -5 report
 
 awk '
   function fail(why) { print why; has_failed = 1; exit 1 }
