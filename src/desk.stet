@@ -31,8 +31,8 @@ fn Sighting.is_lost(self, node: Node) -> Bool {
   @status is :canceled | :abandoned or @is_silent(node)
 }
 
-// Results are kept a little while, for a subscription that's late or whose reply was lost.
-type Kept { results: Frozen<Results>, until: Millis }
+// Results are held a little while, for a subscription that's late or whose reply was lost.
+type Sent { results: Frozen<Results>, until: Millis }
 
 // A call that was given up: where to send its reply, and the last of its visitors' deadlines.
 type Overdue { subscribers: Set<ServerId>, until: Millis }
@@ -44,7 +44,7 @@ pub type Desk {
   board: Map<PieceId, Sighting> = Map(),  // Oldest first, so a search joins what ends soonest.
   fetches: Fetches,
   overdue: Map<PieceId, Overdue> = Map(),
-  kept: Map<PieceId, Kept> = Map(),
+  sent: Map<PieceId, Sent> = Map(),
   booked_turns: Set<Millis> = Set(),
   is_pulsing: Bool = false,
 }
@@ -200,7 +200,7 @@ fn Desk.share(edit self, edit node: Node, results: Frozen<Results>, subscribers:
     if server != node.id { node.send(server, @query, :results(results)) }
   }
 
-  @kept[results.piece.id] = Kept { results, until: node.now + node.cluster.results_limit() }
+  @sent[results.piece.id] = Sent { results, until: node.now + node.cluster.results_limit() }
 }
 
 pub fn Desk.quit(edit self, edit node: Node) {
@@ -496,9 +496,9 @@ fn Desk.accept_subscription(
 
       @fetches.register(id, visitor, registration)
     }
-  } else if @kept.get(id) is some(kept) {
+  } else if @sent.get(id) is some(sent) {
     if not visitors.is_empty() {
-      node.send(visitors.value_at(0).server, @query, :results(kept.results))
+      node.send(visitors.value_at(0).server, @query, :results(sent.results))
     }
   } else if @board.get(id)?.status != :canceled {
     // The call may have been given up while the subscription was on its way.
@@ -592,7 +592,7 @@ fn Desk.pulse(edit self, edit node: Node) {
   }
 
   @board.retain((id, sighting) => waiters.has(id) or not sighting.is_silent(node))
-  @kept.retain((_, kept) => node.now <= kept.until)
+  @sent.retain((_, sent) => node.now <= sent.until)
   @is_pulsing = false
-  if not @board.is_empty() or not @kept.is_empty() { @keep_pulsing(edit node) }
+  if not @board.is_empty() or not @sent.is_empty() { @keep_pulsing(edit node) }
 }

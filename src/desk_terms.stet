@@ -5,7 +5,7 @@ part of desk
 pub spec fn Desk.is_explained_by(self, history: [Input]) -> Bool {
   (every visitor, search in @searches {
     search.request.visitor == visitor and explains(history, search)
-  }) and every _, kept in @kept { has_received(history, kept.results) }
+  }) and every _, sent in @sent { has_received(history, sent.results) }
 }
 
 spec fn others_stay_registered(before: Fetches, after: Fetches, leaver: VisitorId) -> Bool {
@@ -61,7 +61,7 @@ pub spec fn cancels_no_guest(desk: Desk, before: [Action], after: [Action]) -> B
 
 // Whether the desk remembers that the piece was answered or canceled.
 pub spec fn Desk.knows_ended(self, id: PieceId) -> Bool {
-  @kept.has(id) or @board.get(id) is some(sighting) and sighting.status is :canceled
+  @sent.has(id) or @board.get(id) is some(sighting) and sighting.status is :canceled
 }
 
 // Whether each visitor who's new to the piece was registered just as given, if it was underway.

@@ -35,7 +35,7 @@ pub proof fn turns_are_apart(
 // How long a piece goes without news before it's given up, which allows for two lost notices.
 pub fn Cluster.silence_limit(self) -> Millis { 3 * pulse_interval + @max_delay }
 
-// How long a finished piece's results are kept and waited for. A subscription may cross the news
+// How long a finished piece's results are held and waited for. A subscription may cross the news
 // that it finished, so this allows for a round trip, however slow the network is.
 pub fn Cluster.results_limit(self) -> Millis { max(@silence_limit(), 2 * @max_delay) }
 

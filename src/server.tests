@@ -180,7 +180,7 @@ test "results are sent again until the silence limit, even to one who heard that
   expect answered_days(second.hear(2760, first.hear(2755, second.pulse(2750)))) == [2, 3]
 }
 
-test "a late reply is kept for a later subscription, after its piece has left the board" {
+test "a late reply is held for a later subscription, after its piece has left the board" {
   var (first, second, piece) = one_piece_underway()
   _ = second.hear(1755, first.pulse(1750))
   subscription = second.handle(2015, :arrive(request(2, 3, visitor: 2)))
