@@ -1,10 +1,10 @@
 // The rules that a server follows for one route and set of filters.
 //
-// A search joins the pieces that the server has heard of, and waits for the server's turn to start
-// a piece for the remainder. The owner of a piece announces it, calls the airline and sends the
-// results to its subscribers. If the owner gives up or falls silent, the first waiting server to
-// have a turn takes the piece over, along with its registered visitors. An owner that gave up still
-// passes on the reply, if one comes.
+// A search takes the dates that the server keeps, joins the pieces that it has heard of, and waits
+// for the server's turn to start a piece for the remainder. The owner of a piece announces it,
+// calls the airline and sends the results to its subscribers. If the owner gives up or falls
+// silent, the first waiting server to have a turn takes the piece over, along with its registered
+// visitors. An owner that gave up still passes on the reply, if one comes.
 part desk_terms
 
 import ./actions { cancels, cancels_nothing, completes, ends, unsubscribes }
@@ -14,6 +14,7 @@ import ./node { Node }
 import ./protocol { Action, Answer, Input, Message, Outcome, Status, Timer, pulse_interval }
 import ./schedules { Day, Millis, Piece, PieceId, Query, Request, Results, ServerId, VisitorId }
 import ./search { Search }
+import ./shelf { Shelf }
 
 // The latest news of a piece, which may be this server's own.
 type Sighting { fetch: Frozen<Fetch>, status: Status, heard_at: Millis }
@@ -45,15 +46,20 @@ pub type Desk {
   fetches: Fetches,
   overdue: Map<PieceId, Overdue> = Map(),
   sent: Map<PieceId, Sent> = Map(),
+  shelf: Shelf,
   booked_turns: Set<Millis> = Set(),
   is_pulsing: Bool = false,
 }
 
-pub fn Desk.new(query: Query) -> Desk { Desk { query, fetches: Fetches.new() } }
+pub fn Desk.new(query: Query) -> Desk { Desk { query, fetches: Fetches.new(), shelf: Shelf.new() } }
 
 // Whether the desk holds nothing that's worth remembering.
 pub fn Desk.is_idle(self) -> Bool {
-  @searches.is_empty() and @fetches.underway.is_empty() and @overdue.is_empty() and not @is_pulsing
+  @searches.is_empty()
+    and @fetches.underway.is_empty()
+    and @overdue.is_empty()
+    and @shelf.days.is_empty()
+    and not @is_pulsing
 }
 
 pub fn Desk.arrive(edit self, edit node: Node, request: Request) {
@@ -62,10 +68,18 @@ pub fn Desk.arrive(edit self, edit node: Node, request: Request) {
   claim @is_explained_by(node.history)
   claim cancels_nothing(old node.outbox, node.outbox)
   claim spares(old self, old node, self, node, :everyone)
-  claim @searches.has(request.visitor)
-  claim node.outbox.has(:wake(request.deadline, @query, :deadline(request.visitor)))
+  claim completes(node.outbox, request.visitor)
+    or (@searches.has(request.visitor)
+      and node.outbox.has(:wake(request.deadline, @query, :deadline(request.visitor))))
 
-  @searches[request.visitor] = Search.new(request)
+  var search = Search.new(request)
+  search.take_kept(@shelf, node.now)
+  if search.complete_answer() is some(entries) {
+    node.answer(Answer { visitor: request.visitor, outcome: :complete, at: node.now, entries })
+    return
+  }
+
+  @searches[request.visitor] = search
   node.wake(request.deadline, @query, :deadline(request.visitor))
   @plan(edit node, request.visitor)
 }
@@ -131,7 +145,10 @@ pub fn Desk.receive(edit self, edit node: Node, message: Message) {
     }
     :subscribe(id, visitors) => @accept_subscription(edit node, id, visitors)
     :unsubscribe(id, visitor) => @unregister(edit node, id, visitor)
-    :results(results) => @use_results(edit node, results)
+    :results(results) => {
+      @keep(edit node, results)
+      @use_results(edit node, results)
+    }
   }
 }
 
@@ -142,7 +159,7 @@ pub fn Desk.wake(edit self, edit node: Node, timer: Timer) {
   claim match timer {
     :turn => hands_over(old self, old node, self, node)
     :deadline(visitor) => spares(old self, old node, self, node, :all_but(visitor))
-    :pulse | :forget(_) => spares(old self, old node, self, node, :everyone)
+    :pulse | :forget(_) | :discard(_) => spares(old self, old node, self, node, :everyone)
   }
 
   claim if timer is :deadline(visitor) and (old @searches).has(visitor) {
@@ -154,6 +171,7 @@ pub fn Desk.wake(edit self, edit node: Node, timer: Timer) {
     :pulse => @pulse(edit node)
     :deadline(visitor) => @end(edit node, visitor, :timed_out)
     :forget(id) => @forget(id, node.now)
+    :discard(results) => @shelf.discard(results, node.now)
   }
 }
 
@@ -185,7 +203,16 @@ pub fn Desk.finish(edit self, edit node: Node, results: Frozen<Results>) {
     @announce(edit node, Fetch { piece: fetch.piece, registered: Map() }, :finished)
   }
 
+  @keep(edit node, results)
   @use_results(edit node, results)
+}
+
+// Does nothing if the results are already too old.
+fn Desk.keep(edit self, edit node: Node, results: Frozen<Results>) {
+  until = node.cluster.expiry(results.piece)
+  if node.now >= until { return }
+  @shelf.add(results, until)
+  node.wake(until, @query, :discard(results))
 }
 
 fn Desk.share(edit self, edit node: Node, results: Frozen<Results>, subscribers: Set<ServerId>) {

@@ -176,13 +176,15 @@ fn set(edit scenario: Scenario, name: Str, value: Str) {
       else fail Invalid { message: "expected a whole number, not {value}" }
     "delay" => scenario.delay = parse_span(value)
     "call" => scenario.call_time = parse_span(value)
+    "keep" => scenario.keep = parse_time(value)
     else => fail unknown_line()
   }
 }
 
 fn unknown_line() -> Invalid {
   Invalid {
-    message: "expected servers N, seed N, delay TIME, call TIME, search NAME, crash, quit or fault",
+    message: "expected servers N, seed N, delay TIME, call TIME, keep TIME, search NAME, "
+      + "crash, quit or fault",
   }
 }
 

@@ -6,6 +6,7 @@ test "every kind of line" {
     seed -7
     delay 1ms..2ms
     call 1.5s
+    keep 5s
 
     search ann server=4 at=1s route=A-B dates=1970-01-02..1970-01-04 filters=y,x fresh=0s wait=1m leave=2s
     crash server=1 at=1s back=2s
@@ -25,6 +26,7 @@ test "every kind of line" {
     seed: -7,
     delay: Span { shortest: 1, longest: 2 },
     call_time: Span { shortest: 1500, longest: 1500 },
+    keep: 5000,
     visits: [Visit { name: "ann", server: 4, arrives: 1000, leaves: 2000, request }],
     outages: [
       Outage { server: 1, is_crash: true, from: 1000, until: 2000 },
@@ -58,6 +60,9 @@ test "a mistake is refused, with its line" {
     ("delay -1s", "whole milliseconds"),
     ("call 1500us", "whole milliseconds"),
     ("call 9999999999h", "whole milliseconds"),
+    ("keep", "keep TIME"),
+    ("keep -1s", "whole milliseconds"),
+    ("keep 1s..2s", "whole milliseconds"),
     ("search server=1", "visitor's name"),
     ("search ann server=4", "1 to 3"),
     ("search ann server=1", "at= is missing"),
@@ -83,6 +88,7 @@ test "a mistake is refused, with its line" {
 }
 
 expect parse("{search}\n{search}") fails Mistake { line: 2, message: "ann has already searched" }
+expect parse("keep 1s\nkeep 2s") fails Mistake { line: 2, message: "keep is given twice" }
 expect parse("{search}\nservers 2") fails Mistake { line: 2, .. }
 
 test "damaged text is read or refused, without a panic" (position: u8, new_byte: u8) {

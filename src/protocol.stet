@@ -8,7 +8,7 @@ pub const pulse_interval: Millis = 250
 
 // What every server knows of the cluster. A fault may break the bounds on time, which costs calls
 // and time but never makes an answer wrong.
-pub data Cluster { servers: ServerId, max_delay: Millis, max_call_time: Millis }
+pub data Cluster { servers: ServerId, max_delay: Millis, max_call_time: Millis, keep: Millis = 0 }
 
 // Servers take turns to start calls. A turn is longer than the network's delay, so each server has
 // heard of the others' pieces before it starts its own.
@@ -42,6 +42,9 @@ pub fn Cluster.results_limit(self) -> Millis { max(@silence_limit(), 2 * @max_de
 // How long after a call its reply is certainly overdue.
 pub fn Cluster.call_timeout(self) -> Millis { @max_call_time + 2 * @max_delay + 1 }
 
+// When a piece's results become too old to keep.
+pub fn Cluster.expiry(self, piece: Piece) -> Millis { piece.started + @keep }
+
 // An abandoned piece is still needed, but its owner has quit or had no reply from the airline.
 pub type Status = underway | finished | canceled | abandoned
 
@@ -53,7 +56,7 @@ pub type Message =
   | unsubscribe(PieceId, VisitorId)
   | results(Frozen<Results>)
 
-pub type Timer = turn | pulse | deadline(VisitorId) | forget(PieceId)
+pub type Timer = turn | pulse | deadline(VisitorId) | forget(PieceId) | discard(Frozen<Results>)
 
 pub table Outcome | text: Str {
   complete        | "complete"

@@ -27,6 +27,7 @@ pub data Scenario {
   seed: Int = 1,
   delay: Span = Span { shortest: 5, longest: 20 },
   call_time: Span = Span { shortest: 2000, longest: 2000 },
+  keep: Millis = 0,
   visits: List<Visit> = [],  // A visitor's id is their position here.
   outages: List<Outage> = [],
   faults: List<Fault> = [],

@@ -1,8 +1,13 @@
 // One visitor's search: which piece each date is waiting for, and what has come back so far.
-import ./schedules { Day, Piece, PieceId, Request, Results, Schedule, ServerId }
+import ./schedules { Day, Millis, Piece, PieceId, Request, Results, Schedule, ServerId }
+import ./shelf { Shelf }
 
 // A line of an answer, with the piece that fetched it.
-pub data Entry { schedule: Schedule, source: PieceId }
+pub data Entry {
+  schedule: Schedule,
+  source: PieceId,
+  was_kept: Bool = false,  // Whether it was taken from kept results on arrival.
+}
 
 pub type Slot = unplanned | awaiting(PieceId) | filled(Entry)
 
@@ -44,6 +49,17 @@ pub spec fn Search.is_completed_by(self, results: Results) -> Bool {
   suits(results.piece, @request) and every at, slot in @slots {
     slot is :filled(_)
       or any schedule in results.schedules { schedule.day == @request.dates.first + at }
+  }
+}
+
+// Takes each date that's kept and fresh enough. This is for a search that has just arrived.
+pub fn Search.take_kept(edit self, shelf: Shelf, now: Millis) {
+  for at in 0..@slots.size {
+    kept = shelf.get(@request.dates.first + at, now) else continue
+    piece = kept.results.piece
+    if may_use(@request, piece) {
+      @slots[at] = :filled(Entry { schedule: kept.schedule, source: piece.id, was_kept: true })
+    }
   }
 }
 

@@ -43,8 +43,8 @@ pub fn Server.handle(edit self, now: Millis, input: Input) -> List<Action> {
     }
   }
 
-  // An arrival sets a timer for its deadline, and that timer ends the search.
-  claim if input is :arrive(request) {
+  // An arrival is answered at once, or sets a timer for its deadline. That timer ends the search.
+  claim if input is :arrive(request) and not completes(result, request.visitor) {
     @search(request.query, request.visitor) is not none
       and result.has(:wake(request.deadline, request.query, :deadline(request.visitor)))
   }

@@ -222,3 +222,16 @@ test "a piece that's lost just after a turn gets another in the same millisecond
   _ = second.turn(10)
   expect second.hear(10, first.quit(9)).has(:wake(10, economy(), :turn))
 }
+
+test "kept results are freed when they expire" {
+  var server = Server(1, 0, Cluster { ..cluster, keep: 5000 })
+  _ = server.handle(0, :arrive(request(1, 3)))
+  piece = calls(server.turn(0))[0]
+  expired = Frozen.of(results(piece))
+  expect server.get_reply(2000, piece).has(:wake(5000, economy(), :discard(expired)))
+
+  _ = server.pulse(3000)
+  expect not server.desks.is_empty()
+  _ = server.handle(5000, :timer(economy(), :discard(expired)))
+  expect server.desks.is_empty()
+}

@@ -63,6 +63,7 @@ pub fn cluster_of(scenario: Scenario) -> Cluster {
     servers: scenario.servers,
     max_delay: scenario.delay.longest,
     max_call_time: scenario.call_time.longest,
+    keep: scenario.keep,
   }
 }
 

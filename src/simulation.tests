@@ -293,6 +293,46 @@ test "a turn that someone else booked makes no call for a search that's at its d
   expect played.calls.size == 1
 }
 
+fn Answer.kept_dates(self) -> List<Bool> { @entries.map(entry => entry.was_kept) }
+
+test "a search is complete on arrival if its dates are kept, and are fresh enough" {
+  (keep, more, is_kept) = each(
+    ("3001ms", "", true),
+    ("3s", "", false),
+    ("1000000h", "fresh=3s", true),
+    ("5s", "fresh=2999ms", false),
+    ("5s", "filters=nonstop", false),
+  )
+  played = play(["keep {keep}", search("a", 1, "0s", 1, 3), search("b", 1, "3s", 2, 3, more)])
+  expect played.answers[1].kept_dates() == [is_kept, is_kept]
+  expect (played.answers[1].at, played.calls.size) == if is_kept { (3000, 1) } else { (5023, 2) }
+}
+
+test "kept dates are taken although a newer call is underway, and they stay" {
+  // The newer call brings days 1 to 3 after the kept day has expired.
+  played = play([
+    "keep 4s",
+    search("a", 1, "0s", 2, 2),
+    search("b", 1, "2500ms", 1, 3, "fresh=0s"),
+    search("c", 1, "3s", 1, 4),
+  ])
+  expect played.day_counts() == [1, 3, 1]
+  expect played.answers[2].entries.map(entry => entry.source.serial) == [2, 1, 2, 3]
+  expect played.answers[2].kept_dates() == [false, true, false, false]
+}
+
+test "a takeover calls for the whole piece, although some of it is kept" {
+  played = play([
+    "keep 1m",
+    search("a", 2, "0s", 1, 1),
+    search("b", 1, "3s", 1, 2, "fresh=0s"),
+    search("c", 2, "3100ms", 1, 2),
+    "quit server=1 at=4s",
+  ])
+  expect played.day_counts() == [1, 2, 2]
+  expect played.answers[2].kept_dates() == [true, false]
+}
+
 // The tests below check the rules in NOTES.md on random scenarios, from outside the servers.
 
 fn for_scenarios(seed: u32, make: fn(edit random.Rng) -> Scenario, check: fn(Scenario)) {
