@@ -4,7 +4,8 @@
 // for the server's turn to start a piece for the remainder. The owner of a piece announces it,
 // calls the airline and sends the results to its subscribers. If the owner gives up or falls
 // silent, the first waiting server to have a turn takes the piece over, along with its registered
-// visitors. An owner that gave up still passes on the reply, if one comes.
+// visitors. An owner that gave up still passes on the reply, if one comes. A reply that's young
+// enough to keep goes to every server.
 part desk_terms
 
 import ./actions { cancels, cancels_nothing, completes, ends, unsubscribes }
@@ -47,6 +48,7 @@ pub type Desk {
   overdue: Map<PieceId, Overdue> = Map(),
   sent: Map<PieceId, Sent> = Map(),
   shelf: Shelf,
+  published: Set<PieceId> = Set(),  // So that a duplicated reply is sent on only once.
   booked_turns: Set<Millis> = Set(),
   is_pulsing: Bool = false,
 }
@@ -171,7 +173,10 @@ pub fn Desk.wake(edit self, edit node: Node, timer: Timer) {
     :pulse => @pulse(edit node)
     :deadline(visitor) => @end(edit node, visitor, :timed_out)
     :forget(id) => @forget(id, node.now)
-    :discard(results) => @shelf.discard(results, node.now)
+    :discard(results) => {
+      @shelf.discard(results, node.now)
+      @published.swap_remove(results.piece.id)
+    }
   }
 }
 
@@ -196,15 +201,31 @@ pub fn Desk.finish(edit self, edit node: Node, results: Frozen<Results>) {
   }
 
   id = results.piece.id
-  if @overdue.swap_remove(id) is some(call) { @share(edit node, results, call.subscribers) }
+  var told = Set<ServerId>()
+  if @overdue.swap_remove(id) is some(call) {
+    @share(edit node, results, call.subscribers)
+    told.add_all(call.subscribers)
+  }
+
   if @fetches.close(id) is some(fetch) {
     subscribers = Set.of(fetch.registered.map((_, registration) => registration.server))
     @share(edit node, results, subscribers)
+    told.add_all(subscribers)
     @announce(edit node, Fetch { piece: fetch.piece, registered: Map() }, :finished)
   }
 
+  @publish(edit node, results, told)
   @keep(edit node, results)
   @use_results(edit node, results)
+}
+
+// Sends a reply that's young enough to keep to the servers that haven't been told of it.
+fn Desk.publish(edit self, edit node: Node, results: Frozen<Results>, told: Set<ServerId>) {
+  if node.now >= node.cluster.expiry(results.piece) { return }
+  if not @published.add(results.piece.id) { return }
+  for server in 1..=node.cluster.servers {
+    if server != node.id and not told.has(server) { node.send(server, @query, :results(results)) }
+  }
 }
 
 // Does nothing if the results are already too old.

@@ -235,3 +235,22 @@ test "kept results are freed when they expire" {
   _ = server.handle(5000, :timer(economy(), :discard(expired)))
   expect server.desks.is_empty()
 }
+
+fn results_receivers(actions: [Action]) -> List<Int> {
+  actions.filter_map(action => if action is :send(to, _, :results(_)) { Int(to) } else { none })
+}
+
+test "a reply that's young enough to keep is sent once to every other server" {
+  keeping = Cluster { servers: 4, max_delay: 9, max_call_time: 2000, keep: 5000 }
+  var first = Server(1, 0, keeping), third = Server(3, 0, keeping)
+  _ = first.handle(0, :arrive(request(1, 3)))
+  started = first.turn(0)
+  _ = third.hear(5, started)
+  _ = first.hear(8, third.handle(6, :arrive(request(2, 3, visitor: 2))))
+
+  is_given_up = each(false, true)
+  if is_given_up { _ = first.turn(2040) }
+  (now, receivers) = each((4999, [3, 2, 4][..]), (5000, [3][..]))
+  expect results_receivers(first.get_reply(now, calls(started)[0])) == receivers
+  expect results_receivers(first.get_reply(now, calls(started)[0])).is_empty()
+}

@@ -333,6 +333,45 @@ test "a takeover calls for the whole piece, although some of it is kept" {
   expect played.answers[2].kept_dates() == [true, false]
 }
 
+test "a reply is kept everywhere, although its call was canceled or given up" {
+  played = play([
+    "keep 1m",
+    search("a", 1, "0s", 1, 1, each("leave=2015ms", "wait=2100ms\nfault hosts=airline lag=3s")),
+    search("b", each(1, 2, 3), "9s", 1, 1, "fresh=9s"),
+  ])
+  expect played.answers[1].kept_dates() == [true]
+  expect played.answers[1].entries[0].source == played.calls.value_at(0).piece.id
+}
+
+test "a waiting search uses a copy like any other results, even one that's too old to keep" {
+  // The second server never hears of the first call, and the copy reaches it at 2030ms.
+  played = play([
+    each("keep 2021ms", "keep 1m"),
+    "fault hosts=1,2 until=2020ms loss=100%",
+    search("a", 1, "0s", 1, 1),
+    search("b", 2, "1s", 1, 1),
+  ])
+  expect played.answers[1].at == 2030
+  expect played.answers[1].kept_dates() == [false]
+  expect played.calls.map((_, call) => call.fate) == [:answered(2020), :canceled(2030)]
+}
+
+test "a lost copy isn't made up for, and a restarted server starts with nothing" {
+  played = play([
+    "keep 1m",
+    each(
+      "fault hosts=1,2 from=2020ms until=2021ms loss=100%",
+      "crash server=2 at=2500ms back=2600ms",
+      "quit server=2 at=2500ms back=2600ms",
+    ),
+    search("a", 1, "0s", 1, 1),
+    search("b", 2, "4s", 1, 1),
+    search("c", 3, "4s", 1, 1),
+  ])
+  expect played.owners() == [1, 2]
+  expect played.answers.map(answer => answer.entries[0].was_kept) == [false, false, true]
+}
+
 // The tests below check the rules in NOTES.md on random scenarios, from outside the servers.
 
 fn for_scenarios(seed: u32, make: fn(edit random.Rng) -> Scenario, check: fn(Scenario)) {
