@@ -16,8 +16,9 @@ type Command =
 
 data RunOptions {
   file: cli.File?,
-  summary: Bool,  // print only the totals
-  seed: Int?,     // use this in place of the scenario's seed
+  summary: Bool,       // print only the totals
+  seed: Int?,          // use this in place of the scenario's seed
+  keep: parser.Time?,  // keep results this long, in place of the scenario's setting
 }
 
 data PromotionOptions {
@@ -28,7 +29,7 @@ data PromotionOptions {
 }
 
 Command is cli.Cli
-RunOptions is cli.Cli { file as "FILE" }
+RunOptions is cli.Cli { file as "FILE", keep as "--keep TIME" }
 
 // Each of these holds the message for the user.
 type Failure = bad_scenario(Text) | read_failed(Text) | write_failed(Text)
@@ -44,6 +45,7 @@ fn run(options: RunOptions) {
   }
 
   if options.seed is some(seed) { scenario.seed = seed }
+  if options.keep is some(keep) { scenario.keep = keep.millis }
   played = simulation.run(scenario)
   io.with_stdout(add => {
     if not options.summary { report.write_details(scenario, played, lines => add(lines)) }

@@ -57,6 +57,21 @@ fn Fields.list(self, name: Str) -> List<Text> {
   items
 }
 
+// A time as the user writes it, in a scenario or an option.
+pub data Time { millis: Millis }
+
+pub Time is Shown {
+  fn text(self) -> Text { "{@millis}ms" }
+}
+
+pub Time is FromText {
+  misfit = "has to be whole milliseconds, such as 250ms or 1.5s"
+
+  fn read(text: Str) -> Time? {
+    Time { millis: parse_time(text) catch _ { return none } }
+  }
+}
+
 fn parse_time(text: Str) -> Millis {
   invalid = Invalid { message: "expected whole milliseconds, such as 250ms or 1.5s, not {text}" }
   nanoseconds = (time.NanoDuration.parse(text) catch _ { fail invalid }).ns

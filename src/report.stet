@@ -43,7 +43,8 @@ fn answer_lines(run: Run, visit: Visit, answer: Answer) -> Text {
     schedule = entry.schedule
     flights = schedule.flights.with_noun("flight", "flights").pad_end(9)
     text += "  {date(schedule.day)}  {flights} from ${schedule.lowest_fare}  "
-    text += "call {call_number(run, entry.source)}, as of {seconds(schedule.read_at)}\n"
+    text += "call {call_number(run, entry.source)}, as of {seconds(schedule.read_at)}"
+    text += if entry.was_kept { ", kept\n" } else { "\n" }
   }
 
   if answer.outcome is :timed_out {
@@ -112,6 +113,11 @@ pub fn summary(scenario: Scenario, run: Run, without_sharing: Cost) -> Text {
   text += " ({without_sharing.waits.size} complete without sharing)\n"
   text += comparison("calls", run.calls.size, without_sharing.calls)
   text += comparison("dates fetched", dates, without_sharing.dates)
+  if scenario.keep > 0 {
+    kept = run.answers.sum(answer => answer.entries.count(entry => entry.was_kept))
+    text += "dates from kept results: {kept}\n"
+  }
+
   text += waits_line("waits", complete_waits(scenario, run))
   text + waits_line("waits without sharing", without_sharing.waits)
 }
