@@ -43,6 +43,8 @@ test "each exit code" with scenarios {
       stderr: "flightshare: line 2: expected a number from 1 to 65535, not none\n",
     }
 
+    expect run_command("run", input: "keep 5s\nchange at=1s\n")
+      == CommandResult { exit_code: 1, stderr: "flightshare: line 2: route= is missing\n" }
     expect run_command("run x")
       == CommandResult { exit_code: 2, stderr: "flightshare: \"x\": no such file or folder\n" }
     expect run_command("walk").exit_code == 2
@@ -444,4 +446,77 @@ test "a search that times out shows its kept dates" with scenarios {
     waits without sharing: median 2.020s, 95% 2.020s, longest 2.020s
     """
   expect_report(scenario, report, options: "--keep 5s")
+}
+
+test "a change makes its route's kept results too old, once it's heard" with scenarios {
+  scenario = """
+    delay 10ms
+    keep 10s
+    change route=LHR-JFK at=3s
+    search ann server=1 at=0s route=LHR-JFK dates=2027-03-01
+    search amy server=1 at=0s route=LHR-SFO dates=2027-03-01
+    search bob server=2 at=3010ms route=LHR-JFK dates=2027-03-01
+    search cat server=2 at=3011ms route=LHR-JFK dates=2027-03-01
+    search dev server=3 at=3100ms route=LHR-SFO dates=2027-03-01
+    search eve server=3 at=6s route=LHR-JFK dates=2027-03-01
+    """
+  report = """
+    ann: complete at 2.020s, server 1, LHR-JFK 2027-03-01
+      2027-03-01  1 flight  from $545  call 1, as of 0.010s
+    amy: complete at 2.020s, server 1, LHR-SFO 2027-03-01
+      2027-03-01  4 flights from $399  call 2, as of 0.010s
+    bob: complete at 3.010s, server 2, LHR-JFK 2027-03-01
+      2027-03-01  1 flight  from $545  call 1, as of 0.010s, kept
+    cat: complete at 5.034s, server 2, LHR-JFK 2027-03-01
+      2027-03-01  1 flight  from $513  call 3, as of 3.024s
+    dev: complete at 3.100s, server 3, LHR-SFO 2027-03-01
+      2027-03-01  4 flights from $399  call 2, as of 0.010s, kept
+    eve: complete at 6.000s, server 3, LHR-JFK 2027-03-01
+      2027-03-01  1 flight  from $513  call 3, as of 3.024s, kept
+
+    call 1: server 1 at 0.000s, LHR-JFK 2027-03-01, answered at 2.020s
+    call 2: server 1 at 0.000s, LHR-SFO 2027-03-01, answered at 2.020s
+    call 3: server 2 at 3.014s, LHR-JFK 2027-03-01, answered at 5.034s
+
+    searches: 6, 6 complete (6 complete without sharing)
+    calls: 3 (6 without sharing), 3 avoided
+    dates fetched: 3 (6 without sharing), 3 avoided
+    dates from kept results: 3
+    waits: median 0.000s, 95% 2.023s, longest 2.023s
+    waits without sharing: median 2.020s, 95% 2.020s, longest 2.020s
+    """
+  expect_report(scenario, report)
+}
+
+test "a change makes a call that's underway too old for later arrivals" with scenarios {
+  scenario = """
+    delay 10ms
+    keep 10s
+    change route=LHR-JFK at=1s
+    search ann server=1 at=0s route=LHR-JFK dates=2027-03-01
+    search bob server=2 at=500ms route=LHR-JFK dates=2027-03-01
+    search cat server=3 at=1500ms route=LHR-JFK dates=2027-03-01
+    search dev server=2 at=2500ms route=LHR-JFK dates=2027-03-01
+    """
+  report = """
+    ann: complete at 2.020s, server 1, LHR-JFK 2027-03-01
+      2027-03-01  1 flight  from $545  call 1, as of 0.010s
+    bob: complete at 2.030s, server 2, LHR-JFK 2027-03-01
+      2027-03-01  1 flight  from $545  call 1, as of 0.010s
+    cat: complete at 3.527s, server 3, LHR-JFK 2027-03-01
+      2027-03-01  1 flight  from $513  call 2, as of 1.517s
+    dev: complete at 3.537s, server 2, LHR-JFK 2027-03-01
+      2027-03-01  1 flight  from $513  call 2, as of 1.517s
+
+    call 1: server 1 at 0.000s, LHR-JFK 2027-03-01, answered at 2.020s
+    call 2: server 3 at 1.507s, LHR-JFK 2027-03-01, answered at 3.527s
+
+    searches: 4, 4 complete (4 complete without sharing)
+    calls: 2 (4 without sharing), 2 avoided
+    dates fetched: 2 (4 without sharing), 2 avoided
+    dates from kept results: 0
+    waits: median 1.530s, 95% 2.027s, longest 2.027s
+    waits without sharing: median 2.020s, 95% 2.020s, longest 2.020s
+    """
+  expect_report(scenario, report)
 }

@@ -1,7 +1,7 @@
 // Reads a scenario from its text, which README.md describes.
 import time
 import ./scenario { Fault, Host, Outage, Percent, Scenario, Span, Visit }
-import ./schedules { Dates, Day, Millis, Query, Request, ServerId, VisitorId }
+import ./schedules { Change, Dates, Day, Millis, Query, Request, ServerId, VisitorId }
 
 const default_freshness: Millis = 5000
 const default_wait: Millis = 10_000
@@ -30,6 +30,12 @@ fn Fields.new(words: [Str], allowed: [Str]) -> Fields {
 
 fn Fields.required(self, name: Str) -> Str {
   @values.get(name) else fail Invalid { message: "{name}= is missing" }
+}
+
+fn Fields.route(self) -> Str {
+  route = @required("route")
+  if route.is_empty() { fail Invalid { message: "route= is empty" } }
+  route
 }
 
 fn Fields.time(self, name: Str) -> Millis? { parse_time(try @values.get(name)) }
@@ -118,8 +124,7 @@ fn parse_visit(name: Str, words: [Str], so_far: Scenario) -> Visit {
   fields = Fields(words, ["server", "at", "route", "dates", "filters", "fresh", "wait", "leave"])
   server = parse_server(fields.required("server"), so_far.servers)
   arrives = parse_time(fields.required("at"))
-  route = fields.required("route")
-  if route.is_empty() { fail Invalid { message: "route= is empty" } }
+  route = fields.route()
   request = Request {
     visitor: VisitorId(so_far.visits.size),
     query: Query.new(route, fields.list("filters")),
@@ -160,6 +165,11 @@ fn parse_fault(words: [Str], servers: ServerId) -> Fault {
   }
 }
 
+fn parse_change(words: [Str]) -> Change {
+  fields = Fields(words, ["route", "at"])
+  Change { route: fields.route(), at: parse_time(fields.required("at")) }
+}
+
 fn add_line(edit scenario: Scenario, edit seen: Set<Text>, words: [Str]) {
   match words {
     [] => {}
@@ -170,6 +180,7 @@ fn add_line(edit scenario: Scenario, edit seen: Set<Text>, words: [Str]) {
     ["crash", ..] => scenario.outages.push(parse_outage(words[1..], true, scenario.servers))
     ["quit", ..] => scenario.outages.push(parse_outage(words[1..], false, scenario.servers))
     ["fault", ..] => scenario.faults.push(parse_fault(words[1..], scenario.servers))
+    ["change", ..] => scenario.changes.push(parse_change(words[1..]))
     [name, value] => {
       set(edit scenario, name, value)
       if not seen.add(name) { fail Invalid { message: "{name} is given twice" } }
@@ -199,7 +210,7 @@ fn set(edit scenario: Scenario, name: Str, value: Str) {
 fn unknown_line() -> Invalid {
   Invalid {
     message: "expected servers N, seed N, delay TIME, call TIME, keep TIME, search NAME, "
-      + "crash, quit or fault",
+      + "crash, quit, fault or change",
   }
 }
 

@@ -12,6 +12,8 @@ test "every kind of line" {
     crash server=1 at=1s back=2s
     quit server=2 at=0s
     fault hosts=3,airline from=1s until=2s loss=10% duplicate=20% lag=30ms
+    change route=A-B at=3s
+    change at=0s route=A-B
     """)
   request = Request {
     visitor: VisitorId(0),
@@ -42,6 +44,7 @@ test "every kind of line" {
         lag: 30,
       },
     ],
+    changes: [Change { route: "A-B", at: 3000 }, Change { route: "A-B", at: 0 }],
   }
 }
 
@@ -77,6 +80,11 @@ test "a mistake is refused, with its line" {
     ("fault loss=101%", "0% to 100%"),
     ("fault hosts=1,1", "two ends"),
     ("fault hosts=1,2,3", "two ends"),
+    ("change at=1s", "route= is missing"),
+    ("change route=A-B", "at= is missing"),
+    ("change route= at=1s", "route= is empty"),
+    ("change route=A-B at=-1s", "whole milliseconds"),
+    ("change route=A-B at=1s filters=x", "isn't one of"),
   )
   _ = parse("seed 1\n{line}") catch mistake {
     expect mistake.line == 2

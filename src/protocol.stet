@@ -1,6 +1,6 @@
 // What servers say to each other, and what they ask of the world around them.
 import ./fetches { Fetch, Registration }
-import ./schedules { Millis, Piece, PieceId, Query, Request, Results, ServerId, VisitorId }
+import ./schedules { Change, Millis, Piece, PieceId, Query, Request, Results, ServerId, VisitorId }
 import ./search { Entry }
 
 // How often an owner repeats its notices, and a subscriber its subscriptions.
@@ -75,12 +75,15 @@ pub type Input =
   | message(Query, Message)
   | reply(Frozen<Results>)
   | timer(Query, Timer)
+  | change(Change)
 
-pub fn Input.query(self) -> read Query {
+// A change is about every query for its route, and so has none of its own.
+pub fn Input.query(self) -> read Query? {
   match self {
     :arrive(request) => request.query
     :reply(results) => results.piece.query
     :leave(about, _) | :message(about, _) | :timer(about, _) => about
+    :change(_) => none
   }
 }
 

@@ -1,5 +1,5 @@
 // What a run is given: the cluster, the searches and the faults.
-import ./schedules { Millis, Request, ServerId }
+import ./schedules { Change, Millis, Request, ServerId }
 
 // Both ends are included.
 pub data Span { shortest: Millis, longest: Millis } where 0 <= shortest <= longest
@@ -31,6 +31,7 @@ pub data Scenario {
   visits: List<Visit> = [],  // A visitor's id is their position here.
   outages: List<Outage> = [],
   faults: List<Fault> = [],
+  changes: List<Change> = [],
 }
 
 fn is_during(now: Millis, from: Millis, until: Millis?) -> Bool {

@@ -45,6 +45,9 @@ pub data Schedule { day: Day, flights: Int, lowest_fare: Int, read_at: Millis }
 
 pub data Results { piece: Piece, schedules: List<Schedule> }
 
+// The airline's news that a route's fares changed.
+pub data Change { route: Text, at: Millis }
+
 test "filters match in any order, and only if they're the same set" {
   query = Query.new("LHR-JFK", ["nonstop", "economy"])
   expect query == Query.new("LHR-JFK", ["economy", "nonstop", "economy"])

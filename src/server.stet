@@ -2,6 +2,7 @@
 part server_terms
 
 import ./actions { cancels, completes, ends, offers, sends, unsubscribes }
+import ./changes { Changes }
 import ./desk { Desk }
 import ./fetches { Registration }
 import ./history { justifies }
@@ -10,7 +11,7 @@ import ./protocol { Action, Cluster, Input }
 import ./schedules { Millis, Piece, PieceId, Query, Results, ServerId, VisitorId }
 import ./search { Search }
 
-pub type Server { node: Node, desks: Map<Query, Desk> = Map() }
+pub type Server { node: Node, changes: Changes, desks: Map<Query, Desk> = Map() }
   claim every query, desk in @desks { desk.query == query and desk.is_explained_by(@node.history) }
   claim @node.outbox.is_empty()
 
@@ -25,7 +26,7 @@ pub type Server { node: Node, desks: Map<Query, Desk> = Map() }
 pub fn Server.new(id: ServerId, boot: Int, cluster: Cluster) -> Server {
   claim result.node.history.is_empty()
 
-  Server { node: Node.new(id, boot, cluster) }
+  Server { node: Node.new(id, boot, cluster), changes: Changes.new() }
 }
 
 pub fn Server.handle(edit self, now: Millis, input: Input) -> List<Action> {
@@ -86,7 +87,9 @@ pub fn Server.handle(edit self, now: Millis, input: Input) -> List<Action> {
 
   // A server never unsubscribes a visitor whose search goes on.
   claim every visitor: VisitorId {
-    if unsubscribes(result, visitor) { @search(input.query(), visitor) is none }
+    if unsubscribes(result, visitor) {
+      input.query() is some(query) and @search(query, visitor) is none
+    }
   }
 
   // A subscription counts however late it is, unless its piece is known to have ended.
@@ -123,15 +126,17 @@ pub fn Server.handle(edit self, now: Millis, input: Input) -> List<Action> {
 
   // A reply to an earlier boot's call has no connection to arrive on.
   if input is :reply(results) and results.piece.id.boot != @node.boot { return [] }
-  query = input.query()
+  if input is :change(change) { @changes.hear(change) }
+  query = input.query() else return []
   @node.now = now
   edit desk = @desks.get_or_insert_by(query, () => Desk.new(query))
   match input {
-    :arrive(request) => desk.arrive(edit @node, request)
+    :arrive(request) => desk.arrive(edit @node, @changes.apply_to(request))
     :leave(_, visitor) => desk.end(edit @node, visitor, :left)
     :message(_, message) => desk.receive(edit @node, message)
     :reply(results) => desk.finish(edit @node, results)
     :timer(_, timer) => desk.wake(edit @node, timer)
+    :change(_) => panic("a change has no desk")
   }
 
   if desk.is_idle() { @desks.swap_remove(query) }

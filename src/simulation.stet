@@ -4,7 +4,7 @@ import ./airline
 import ./network { Network }
 import ./protocol { Action, Answer, Cluster, Input, Outcome }
 import ./scenario { Outage, Scenario }
-import ./schedules { Millis, Piece, PieceId, Results, ServerId, VisitorId }
+import ./schedules { Change, Millis, Piece, PieceId, Results, ServerId, VisitorId }
 import ./server { Server }
 
 pub type Fate = unanswered | answered(Millis) | canceled(Millis)
@@ -24,6 +24,7 @@ type Event =
   | call_arrives(Piece)
   | cancel_arrives(PieceId)
   | call_ends(Frozen<Results>)
+  | fares_change(Change)
 
 // Events at the same time happen by rank, and then in the order that they were scheduled.
 fn Event.rank(self) -> Int {
@@ -97,6 +98,8 @@ fn World.new(scenario: Scenario) -> World {
     )
   }
 
+  for change in scenario.changes { world.schedule(change.at, :fares_change(change)) }
+
   world
 }
 
@@ -127,10 +130,10 @@ fn World.step(edit self) -> Bool {
     }
     :cancel_arrives(id) => @canceled_at_airline.add(id)
     :call_ends(results) => if not @canceled_at_airline.has(results.piece.id) {
-      owner = results.piece.id.owner
-      for at in @network.arrivals(:airline, :server(owner), @now) {
-        @schedule(at, :deliver(owner, :reply(results)))
-      }
+      @send_from_airline(results.piece.id.owner, :reply(results))
+    }
+    :fares_change(change) => for id in 1..=@scenario.servers {
+      @send_from_airline(id, :change(change))
     }
   }
 
@@ -194,6 +197,12 @@ fn World.perform(edit self, id: ServerId, take actions: List<Action>) {
 
 fn World.send_to_airline(edit self, sender: ServerId, event: Event) {
   for at in @network.arrivals(:server(sender), :airline, @now) { @schedule(at, event) }
+}
+
+fn World.send_from_airline(edit self, receiver: ServerId, input: Input) {
+  for at in @network.arrivals(:airline, :server(receiver), @now) {
+    @schedule(at, :deliver(receiver, input))
+  }
 }
 
 fn World.end(edit self, visitor: VisitorId, outcome: Outcome) {

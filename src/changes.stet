@@ -1,0 +1,21 @@
+// What a server has heard of changes to fares.
+import ./schedules { Change, Millis, Request }
+
+pub type Changes { pub readonly latest: Map<Text, Millis> }  // By route.
+
+pub fn Changes.new() -> Changes { Changes { latest: Map() } }
+
+pub fn Changes.hear(edit self, change: Change) {
+  edit at = @latest.get_or_insert(change.route, change.at)
+  at = max(at, change.at)
+}
+
+// Makes the calls from before a change too old for a search that's arriving. Nothing is thrown
+// away, so the searches that have already arrived carry on as before.
+pub fn Changes.apply_to(self, take request: Request) -> Request {
+  if @latest.get(request.query.route) is some(at) {
+    request.fresh_since = max(request.fresh_since, at)
+  }
+
+  request
+}
