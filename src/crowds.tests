@@ -1,7 +1,7 @@
 // Random scenarios that are small and busy, so that searches overlap and faults hit them.
 import random
 import ./scenario { Fault, Host, Outage, Scenario, Span, Visit }
-import ./schedules { Dates, Query, Request, VisitorId }
+import ./schedules { Change, Dates, Query, Request, VisitorId }
 import ./simulation
 
 // Every fault and outage is over by this time, apart from servers that never come back.
@@ -200,6 +200,23 @@ pub fn last_moment(edit rng: random.Rng) -> Scenario {
     if not moments.is_empty() and rng.chance(0.3) {
       visit.request.deadline = pick(edit rng, moments)
     }
+  }
+
+  scenario
+}
+
+// Any of those with results kept, changes to fares, or both. Some of the times are chosen so that a
+// call expires just as a visitor arrives, or starts just around a change.
+pub fn with_keep_and_changes(edit rng: random.Rng, take scenario: Scenario) -> Scenario {
+  calls = simulation.run(scenario).calls
+  started = if calls.is_empty() { 0 } else { calls.value_at(rng.below(calls.size)).piece.started }
+  arrives = scenario.visits[rng.below(scenario.visits.size)].arrives
+  scenario.keep = pick(edit rng, [0, rng.below(4000), (arrives - started).abs(), 60_000])
+  for _ in 0..rng.below(4) {
+    scenario.changes.push(Change {
+      route: if rng.chance(0.25) { "A-C" } else { "A-B" },
+      at: pick(edit rng, [started, started + 1, rng.below(arrives + 1)]),
+    })
   }
 
   scenario

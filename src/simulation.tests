@@ -436,6 +436,20 @@ test "a late reply from before a change goes only to those who had already arriv
 fn for_scenarios(seed: u32, make: fn(edit random.Rng) -> Scenario, check: fn(Scenario)) {
   var rng = random.new(seed)
   for _ in 0..10 { check(make(edit rng)) }
+  for_keeping_scenarios(seed, make, count: 3, check)
+}
+
+fn for_keeping_scenarios(
+  seed: u32,
+  make: fn(edit random.Rng) -> Scenario,
+  count: Int = 10,
+  check: fn(Scenario),
+) {
+  var rng = random.new(seed)
+  for _ in 0..count {
+    scenario = make(edit rng)
+    check(crowds.with_keep_and_changes(edit rng, scenario))
+  }
 }
 
 test "whatever fails, each line of an answer is right, fresh and there once" (seed: u32) {
@@ -621,6 +635,13 @@ fn Run.crossings(self, scenario: Scenario) -> Int {
   })
 }
 
+// Whether the fares of the visitor's route changed after this time, and before they arrived.
+fn Scenario.has_change_between(self, started: Millis, visit: Visit) -> Bool {
+  @changes.any(
+    change => change.route == visit.request.query.route and started < change.at < visit.arrives
+  )
+}
+
 test "when all is well, a date is fetched twice at once only for a fresher answer" (seed: u32) {
   for_scenarios(seed, each(crowds.patient, crowds.distant), scenario => {
     played = run(scenario)
@@ -638,7 +659,8 @@ test "when all is well, a date is fetched twice at once only for a fresher answe
               and visit.arrives <= later.piece.started
               and visit.request.query == later.piece.query
               and visit.request.dates.first <= day <= visit.request.dates.last
-              and visit.request.fresh_since > earlier.piece.started
+              and (visit.request.fresh_since > earlier.piece.started
+                or scenario.has_change_between(earlier.piece.started, visit))
           )
         }
       }
@@ -648,6 +670,105 @@ test "when all is well, a date is fetched twice at once only for a fresher answe
 
 test "a scenario always plays the same way" (seed: u32) {
   for_scenarios(seed, crowds.stormy, scenario => { expect run(scenario) == run(scenario) })
+}
+
+// A slow model of what a server knows: all that has reached it since it started, in order.
+data Heard { results: List<Results> = [], changes: List<Change> = [] }
+
+fn Heard.rules_out(self, piece: Piece) -> Bool {
+  @changes.any(change => change.route == piece.query.route and piece.started < change.at)
+}
+
+// Returns the call that an arriving visitor should take a date from.
+fn Heard.source(self, visit: Visit, day: Day, keep: Millis) -> PieceId? {
+  usable = @results
+    .map(results => results.piece)
+    .filter(
+      piece => piece.query == visit.request.query
+        and piece.days.has(day)
+        and visit.arrives - piece.started < keep
+        and piece.started >= visit.request.fresh_since
+        and not @rules_out(piece)
+    )
+  usable.first_where(piece => usable.all(other => other.started <= piece.started))?.id
+}
+
+// Plays a scenario, and also returns what each visitor's server had heard when they arrived.
+fn run_with_model(scenario: Scenario) -> (Run, List<Heard>) {
+  var world = World(scenario), heard = List.filled(scenario.servers, Heard {})
+  var on_arrival = List.filled(scenario.visits.size, Heard {})
+  while world.queue.peek() is some(next) {
+    match next.event {
+      :stop(outage) => heard[outage.server - 1] = Heard {}
+      :arrive(visitor) => on_arrival[Int(visitor)] = heard[scenario.visits[Int(visitor)].server - 1]
+      :deliver(id, input) if not scenario.is_down(id, next.at) => match input {
+        :change(change) => heard[id - 1].changes.push(change)
+        :message(_, :results(results)) => heard[id - 1].results.push(results)
+        :reply(results) if results.piece.id.boot == world.machines[id - 1].boot =>
+          heard[id - 1].results.push(results)
+        else => {}
+      }
+      else => {}
+    }
+
+    _ = world.step()
+  }
+
+  (world.finish(), on_arrival)
+}
+
+test "I take just what my server keeps for me, and nothing from before a change it knew" (
+  seed: u32,
+) {
+  for_keeping_scenarios(seed, each(crowds.impatient, crowds.stormy, crowds.lagging), scenario => {
+    (played, on_arrival) = run_with_model(scenario)
+    for at, answer in played.answers {
+      (visit, heard) = (scenario.visits[at], on_arrival[at])
+      dates = visit.request.dates
+      var kept = List<(Day, PieceId)>()
+      for day in dates.first..=dates.last {
+        if heard.source(visit, day, scenario.keep) is some(id) { kept.push((day, id)) }
+      }
+
+      if kept.size == dates.last - dates.first + 1 {
+        expect (answer.outcome, answer.at) == (:complete, visit.arrives)
+      }
+
+      if answer.outcome is not :complete | :timed_out { continue }
+      taken = answer.entries.filter(entry => entry.was_kept)
+      expect taken.map(entry => (entry.schedule.day, entry.source)) == kept
+      expect not answer.entries.any(entry => heard.rules_out(played.calls[entry.source].piece))
+    }
+  })
+}
+
+test "on a healthy network, replies and changes count everywhere one delay later" (seed: u32) {
+  for_keeping_scenarios(seed, each(crowds.patient, crowds.impatient), scenario => {
+    played = run(scenario)
+    for at, answer in played.answers {
+      visit = scenario.visits[at]
+      heard_before = visit.arrives - scenario.delay.longest
+      for entry in answer.entries {
+        started = played.calls[entry.source].piece.started
+        expect not scenario.changes.any(
+          change => change.route == visit.request.query.route and started < change.at < heard_before
+        )
+
+        for _, call in played.calls {
+          :answered(replied) = call.fate else continue
+          piece = call.piece
+          is_usable = piece.query == visit.request.query
+            and piece.days.has(entry.schedule.day)
+            and visit.arrives - piece.started < scenario.keep
+            and piece.started >= visit.request.fresh_since
+            and not scenario.has_change_between(piece.started, visit)
+          if is_usable and replied < heard_before {
+            expect entry.was_kept and started >= piece.started
+          }
+        }
+      }
+    }
+  })
 }
 
 // The tests below bound what a takeover costs. They work their limits out from README.md, and not
@@ -708,7 +829,7 @@ test "after a crash or a quit, my dates are called for within one more round" (s
 }
 
 // A second server calls again only if the first heir's call ended before it could join, since
-// nothing is cached.
+// a takeover doesn't look at kept results.
 test "only a lost piece is taken over, and by one server at a time" (seed: u32) {
   for_scenarios(seed, crowds.one_outage, scenario => {
     played = run(scenario)
