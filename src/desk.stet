@@ -75,7 +75,7 @@ pub fn Desk.arrive(edit self, edit node: Node, request: Request) {
       and node.outbox.has(:wake(request.deadline, @query, :deadline(request.visitor))))
 
   var search = Search.new(request)
-  search.take_kept(@shelf, node.now)
+  search.take_kept(@shelf, node.now, node.cluster.keep)
   if search.complete_answer() is some(entries) {
     node.answer(Answer { visitor: request.visitor, outcome: :complete, at: node.now, entries })
     return
@@ -174,7 +174,7 @@ pub fn Desk.wake(edit self, edit node: Node, timer: Timer) {
     :deadline(visitor) => @end(edit node, visitor, :timed_out)
     :forget(id) => @forget(id, node.now)
     :discard(results) => {
-      @shelf.discard(results, node.now)
+      @shelf.discard(results, node.now, node.cluster.keep)
       @published.swap_remove(results.piece.id)
     }
   }
@@ -221,7 +221,7 @@ pub fn Desk.finish(edit self, edit node: Node, results: Frozen<Results>) {
 
 // Sends a reply that's young enough to keep to the servers that haven't been told of it.
 fn Desk.publish(edit self, edit node: Node, results: Frozen<Results>, told: Set<ServerId>) {
-  if node.now >= node.cluster.expiry(results.piece) { return }
+  if node.now >= results.piece.expiry(node.cluster.keep) { return }
   if not @published.add(results.piece.id) { return }
   for server in 1..=node.cluster.servers {
     if server != node.id and not told.has(server) { node.send(server, @query, :results(results)) }
@@ -230,9 +230,9 @@ fn Desk.publish(edit self, edit node: Node, results: Frozen<Results>, told: Set<
 
 // Does nothing if the results are already too old.
 fn Desk.keep(edit self, edit node: Node, results: Frozen<Results>) {
-  until = node.cluster.expiry(results.piece)
+  until = results.piece.expiry(node.cluster.keep)
   if node.now >= until { return }
-  @shelf.add(results, until)
+  @shelf.add(results)
   node.wake(until, @query, :discard(results))
 }
 

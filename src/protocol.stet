@@ -42,9 +42,6 @@ pub fn Cluster.results_limit(self) -> Millis { max(@silence_limit(), 2 * @max_de
 // How long after a call its reply is certainly overdue.
 pub fn Cluster.call_timeout(self) -> Millis { @max_call_time + 2 * @max_delay + 1 }
 
-// When a piece's results become too old to keep.
-pub fn Cluster.expiry(self, piece: Piece) -> Millis { piece.started + @keep }
-
 // An abandoned piece is still needed, but its owner has quit or had no reply from the airline.
 pub type Status = underway | finished | canceled | abandoned
 

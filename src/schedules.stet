@@ -40,6 +40,9 @@ pub data Piece {
   replaces: PieceId? = none,
 }
 
+// When the piece's results become too old to keep.
+pub fn Piece.expiry(self, keep: Millis) -> Millis { @started + keep }
+
 // One date's schedule, as the airline had it at `read_at`.
 pub data Schedule { day: Day, flights: Int, lowest_fare: Int, read_at: Millis }
 

@@ -53,9 +53,9 @@ pub spec fn Search.is_completed_by(self, results: Results) -> Bool {
 }
 
 // Takes each date that's kept and fresh enough. This is for a search that has just arrived.
-pub fn Search.take_kept(edit self, shelf: Shelf, now: Millis) {
+pub fn Search.take_kept(edit self, shelf: Shelf, now: Millis, keep: Millis) {
   for at in 0..@slots.size {
-    kept = shelf.get(@request.dates.first + at, now) else continue
+    kept = shelf.get(@request.dates.first + at, now, keep) else continue
     piece = kept.results.piece
     if may_use(@request, piece) {
       @slots[at] = :filled(Entry { schedule: kept.schedule, source: piece.id, was_kept: true })

@@ -9,13 +9,13 @@ fn call(serial: Int, started: Millis, days: [Day]) -> Frozen<Results> {
 
 fn shelf_of(calls: [Frozen<Results>]) -> Shelf {
   var shelf = Shelf.new()
-  for each_call in calls { shelf.add(each_call, each_call.piece.started + keep) }
+  for each_call in calls { shelf.add(each_call) }
   shelf
 }
 
 // Returns which call each of days 1 to 3 is kept from, or 0 if it isn't kept.
 fn Shelf.serials(self, now: Millis) -> List<Int> {
-  [1, 2, 3].map(day => @get(day, now)?.results.piece.id.serial else 0)
+  [1, 2, 3].map(day => @get(day, now, keep)?.results.piece.id.serial else 0)
 }
 
 test "the call that started last wins a date, whichever came first" {
@@ -35,6 +35,6 @@ test "a date is gone at exactly its age" {
 test "discarding a call leaves the dates that a later one replaced" {
   older = call(1, 0, [1, 2])
   var shelf = shelf_of([older, call(2, 1, [2])])
-  shelf.discard(older, 100)
+  shelf.discard(older, 100, keep)
   expect shelf.days.keys() == [2]
 }
