@@ -14,8 +14,8 @@ import ./history { explains, has_arrived, has_received }
 import ./node { Node }
 import ./protocol { Action, Answer, Input, Message, Outcome, Status, Timer, pulse_interval }
 import ./schedules { Day, Millis, Piece, PieceId, Query, Request, Results, ServerId, VisitorId }
-import ./search { Search }
-import ./shelf { Shelf }
+import ./search { Entry, Search, usable_entry }
+import ./shelf { Shelf, is_young, retains }
 
 // The latest news of a piece, which may be this server's own.
 type Sighting { fetch: Frozen<Fetch>, status: Status, heard_at: Millis }
@@ -47,7 +47,7 @@ pub type Desk {
   fetches: Fetches,
   overdue: Map<PieceId, Overdue> = Map(),
   sent: Map<PieceId, Sent> = Map(),
-  shelf: Shelf,
+  pub readonly shelf: Shelf,
   published: Set<PieceId> = Set(),  // So that a duplicated reply is sent on only once.
   booked_turns: Set<Millis> = Set(),
   is_pulsing: Bool = false,
@@ -73,6 +73,8 @@ pub fn Desk.arrive(edit self, edit node: Node, request: Request) {
   claim completes(node.outbox, request.visitor)
     or (@searches.has(request.visitor)
       and node.outbox.has(:wake(request.deadline, @query, :deadline(request.visitor))))
+
+  claim takes_kept(old self, self, node.now, node.cluster.keep, request, node.outbox)
 
   var search = Search.new(request)
   search.take_kept(@shelf, node.now, node.cluster.keep)
@@ -131,7 +133,11 @@ pub fn Desk.receive(edit self, edit node: Node, message: Message) {
   }
 
   claim spares(old self, old node, self, node, spared)
-  claim if message is :results(results) { answers_all(old self, results, node.outbox) }
+  claim retains(old @shelf, @shelf, node.now, node.cluster.keep)
+  claim if message is :results(results) {
+    answers_all(old self, results, node.outbox) and @has_kept(node, results)
+  }
+
   claim if message is :subscribe(id, visitors) and not (old self).knows_ended(id) {
     every visitor, registration in visitors {
       @registration(id, visitor) is not none or @owes(id, registration)
@@ -158,6 +164,7 @@ pub fn Desk.wake(edit self, edit node: Node, timer: Timer) {
   proved require @is_explained_by(node.history)
   claim @is_explained_by(node.history)
   claim withdraws_only_ended(old self, old node, self, node)
+  claim retains(old @shelf, @shelf, node.now, node.cluster.keep)
   claim match timer {
     :turn => hands_over(old self, old node, self, node)
     :deadline(visitor) => spares(old self, old node, self, node, :all_but(visitor))
@@ -187,6 +194,8 @@ pub fn Desk.finish(edit self, edit node: Node, results: Frozen<Results>) {
   claim withdraws_only_ended(old self, old node, self, node)
   claim spares(old self, old node, self, node, :other_pieces_than(results.piece.id))
   claim answers_all(old self, results, node.outbox)
+  claim retains(old @shelf, @shelf, node.now, node.cluster.keep)
+  claim @has_kept(node, results)
   claim every registration: Registration {
     if registration.server != node.id and owes_reply(old @overdue, results.piece.id, registration) {
       node.is_sending(registration.server, @query, :results(results))
@@ -221,6 +230,9 @@ pub fn Desk.finish(edit self, edit node: Node, results: Frozen<Results>) {
 
 // Sends a reply that's young enough to keep to the servers that haven't been told of it.
 fn Desk.publish(edit self, edit node: Node, results: Frozen<Results>, told: Set<ServerId>) {
+  proved require has_received(node.history, results)
+  claim cancels_nothing(old node.outbox, node.outbox)
+
   if node.now >= results.piece.expiry(node.cluster.keep) { return }
   if not @published.add(results.piece.id) { return }
   for server in 1..=node.cluster.servers {
@@ -230,6 +242,12 @@ fn Desk.publish(edit self, edit node: Node, results: Frozen<Results>, told: Set<
 
 // Does nothing if the results are already too old.
 fn Desk.keep(edit self, edit node: Node, results: Frozen<Results>) {
+  proved require @is_explained_by(node.history), has_received(node.history, results)
+  claim @is_explained_by(node.history)
+  claim cancels_nothing(old node.outbox, node.outbox)
+  claim retains(old @shelf, @shelf, node.now, node.cluster.keep)
+  claim @has_kept(node, results)
+
   until = results.piece.expiry(node.cluster.keep)
   if node.now >= until { return }
   @shelf.add(results)
@@ -298,6 +316,9 @@ fn Desk.plan(edit self, edit node: Node, visitor: VisitorId) {
   proved require @is_explained_by(node.history)
   claim cancels_nothing(old node.outbox, node.outbox)
   claim spares(old self, old node, self, node, :everyone)
+  claim every entry: Entry {
+    if (old self).holds(visitor, entry) { @holds(visitor, entry) }
+  }
 
   @join_known_pieces(edit node, visitor)
   if @searches[visitor].has_gaps() {
@@ -312,6 +333,9 @@ fn Desk.join_known_pieces(edit self, edit node: Node, visitor: VisitorId) {
   claim cancels_nothing(old node.outbox, node.outbox)
   claim hands_over(old self, old node, self, node)
   claim spares(old self, old node, self, node, :everyone)
+  claim every entry: Entry {
+    if (old self).holds(visitor, entry) { @holds(visitor, entry) }
+  }
 
   edit search = @searches[visitor]
   var joined = List<PieceId>()

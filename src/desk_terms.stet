@@ -5,7 +5,42 @@ part of desk
 pub spec fn Desk.is_explained_by(self, history: [Input]) -> Bool {
   (every visitor, search in @searches {
     search.request.visitor == visitor and explains(history, search)
-  }) and every _, sent in @sent { has_received(history, sent.results) }
+  })
+    and every _, sent in @sent { has_received(history, sent.results) }
+    and every _, kept in @shelf.days { has_received(history, kept.results) }
+}
+
+pub spec fn Desk.holds(self, visitor: VisitorId, entry: Entry) -> Bool {
+  @searches.get(visitor) is some(search) and search.slots.has(:filled(entry))
+}
+
+// Whether an arriving search was answered at once, or else holds each date that was kept for it and
+// lacks some other.
+spec fn takes_kept(
+  before: Desk,
+  after: Desk,
+  now: Millis,
+  keep: Millis,
+  request: Request,
+  actions: [Action],
+) -> Bool {
+  (first, last) = (request.dates.first, request.dates.last)
+  holds_each = every day in first..=last {
+    if usable_entry(before.shelf.days.get(day), request, now, keep) is some(entry) {
+      after.holds(request.visitor, entry)
+    }
+  }
+
+  lacks_one = any day in first..=last {
+    usable_entry(before.shelf.days.get(day), request, now, keep) is none
+  }
+
+  completes(actions, request.visitor) or (holds_each and lacks_one)
+}
+
+// Whether the results' dates are kept, if they're young enough.
+spec fn Desk.has_kept(self, node: Node, results: Results) -> Bool {
+  if is_young(results.piece, node.now, node.cluster.keep) { @shelf.has_all(results) }
 }
 
 spec fn others_stay_registered(before: Fetches, after: Fetches, leaver: VisitorId) -> Bool {

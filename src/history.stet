@@ -1,7 +1,7 @@
 // What a server may say, given everything that it has been told since it started. A history is only
 // for the claims, and is never stored.
 import ./protocol { Action, Answer, Input }
-import ./schedules { Request, Results }
+import ./schedules { Millis, Request, Results }
 import ./search { Entry, Search, suits }
 
 // The results that came with an input, from the airline or from another server.
@@ -12,8 +12,46 @@ pub spec fn results_in(input: Input) -> Results? {
   }
 }
 
+// The time of the latest change to a route, in whatever order they were heard.
+pub spec fn latest_change(history: [Input], route: Str) -> Millis? {
+  claim every input in history {
+    if input is :change(change) and change.route == route {
+      result is some(latest) and latest >= change.at
+    }
+  }
+
+  claim if result is some(latest) {
+    any input in history {
+      input is :change(change) and change.route == route and change.at == latest
+    }
+  }
+
+  last = history.last() else return none
+  earlier = latest_change(history[..history.size - 1], route)
+  if last is :change(change) and change.route == route {
+    max(change.at, earlier else change.at)
+  } else {
+    earlier
+  }
+}
+
+// What a request asks for if it arrives after this history: nothing from before a known change.
+pub spec fn after_changes(history: [Input], asked: Request) -> Request {
+  changed = latest_change(history, asked.query.route) else return asked
+  if changed > asked.fresh_since { Request { ..asked, fresh_since: changed } } else { asked }
+}
+
 pub spec fn has_arrived(history: [Input], request: Request) -> Bool {
-  any input in history { input is :arrive(asked) and asked == request }
+  any at, input in history {
+    input is :arrive(asked) and after_changes(history[..at], asked) == request
+  }
+}
+
+// Nothing that a server hears later alters what an earlier search asked for.
+pub proof fn arrivals_stay(history: [Input], input: Input) {
+  claim every request: Request {
+    if has_arrived(history, request) { has_arrived(history + [input], request) }
+  }
 }
 
 pub spec fn has_received(history: [Input], results: Results) -> Bool {
@@ -44,11 +82,13 @@ pub spec fn has_each_date_once(answer: Answer, request: Request) -> Bool {
 }
 
 pub spec fn is_right_answer(history: [Input], answer: Answer) -> Bool {
-  any input in history {
+  any at, input in history {
     input is :arrive(request)
       and request.visitor == answer.visitor
       and has_each_date_once(answer, request)
-      and every entry in answer.entries { has_source(history, request, entry) }
+      and every entry in answer.entries {
+        has_source(history, after_changes(history[..at], request), entry)
+      }
   }
 }
 

@@ -1,6 +1,6 @@
 // One visitor's search: which piece each date is waiting for, and what has come back so far.
 import ./schedules { Day, Millis, Piece, PieceId, Request, Results, Schedule, ServerId }
-import ./shelf { Shelf }
+import ./shelf { Kept, Shelf, is_young }
 
 // A line of an answer, with the piece that fetched it.
 pub data Entry {
@@ -52,8 +52,22 @@ pub spec fn Search.is_completed_by(self, results: Results) -> Bool {
   }
 }
 
+// The line that an arriving search should take from what's kept for one of its dates, if any.
+pub spec fn usable_entry(candidate: Kept?, request: Request, now: Millis, keep: Millis) -> Entry? {
+  kept = candidate else return none
+  piece = kept.results.piece
+  if not is_young(piece, now, keep) or not suits(piece, request) { return none }
+  Entry { schedule: kept.schedule, source: piece.id, was_kept: true }
+}
+
 // Takes each date that's kept and fresh enough. This is for a search that has just arrived.
 pub fn Search.take_kept(edit self, shelf: Shelf, now: Millis, keep: Millis) {
+  claim @request == old @request
+  claim every at, before in old @slots {
+    usable = usable_entry(shelf.days.get(@request.dates.first + at), @request, now, keep)
+    @slots[at] == if usable is some(entry) { :filled(entry) } else { before }
+  }
+
   for at in 0..@slots.size {
     kept = shelf.get(@request.dates.first + at, now, keep) else continue
     piece = kept.results.piece

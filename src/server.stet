@@ -5,15 +5,19 @@ import ./actions { cancels, completes, ends, offers, sends, unsubscribes }
 import ./changes { Changes }
 import ./desk { Desk }
 import ./fetches { Registration }
-import ./history { justifies }
+import ./history { after_changes, arrivals_stay, justifies, latest_change }
 import ./node { Node }
 import ./protocol { Action, Cluster, Input }
-import ./schedules { Millis, Piece, PieceId, Query, Results, ServerId, VisitorId }
-import ./search { Search }
+import ./schedules { Day, Millis, Piece, PieceId, Query, Request, Results, ServerId, VisitorId }
+import ./search { Entry, Search, usable_entry }
+import ./shelf { Kept, is_young, may_replace }
 
 pub type Server { node: Node, changes: Changes, desks: Map<Query, Desk> = Map() }
   claim every query, desk in @desks { desk.query == query and desk.is_explained_by(@node.history) }
   claim @node.outbox.is_empty()
+  claim every route: Text {
+    @changes.latest.get(route) == latest_change(@node.history, route)
+  }
 
   // No two pieces have the same id, so canceling one can't cancel another.
   claim every query: Query, id: PieceId {
@@ -32,7 +36,8 @@ pub fn Server.new(id: ServerId, boot: Int, cluster: Cluster) -> Server {
 pub fn Server.handle(edit self, now: Millis, input: Input) -> List<Action> {
   claim identical(@node.history, old @node.history + [input])
 
-  // Each answer has its dates once, from results that match the search and are fresh enough.
+  // Each answer has its dates once, from results that match the search, are fresh enough and
+  // aren't from before a change that had been heard when it arrived.
   claim every action in result { justifies(@node.history, action) }
 
   // A search is answered as soon as the last of its dates comes.
@@ -42,6 +47,38 @@ pub fn Server.handle(edit self, now: Millis, input: Input) -> List<Action> {
         and search.is_completed_by(results) {
       completes(result, visitor)
     }
+  }
+
+  // Results that come young enough are kept, unless a call that started no earlier has the date.
+  claim every query: Query {
+    if results_for(input, query, @node.boot) is some(results)
+        and is_young(results.piece, now, @node.cluster.keep) {
+      every schedule in results.schedules {
+        @kept(query, schedule.day) is some(kept)
+          and kept.results.piece.started >= results.piece.started
+      }
+    }
+  }
+
+  // A date stays kept until it's too old, or a call that started later replaces it.
+  claim every query: Query, day: Day {
+    if (old self).kept(query, day) is some(before)
+        and is_young(before.results.piece, now, @node.cluster.keep) {
+      @kept(query, day) is some(after) and may_replace(after, before)
+    }
+  }
+
+  // An arrival takes every kept date that suits it, and is answered at once if that's all of them.
+  claim if input is :arrive(asked) and not completes(result, asked.visitor) {
+    every day in asked.dates.first..=asked.dates.last {
+      if (old self).offer(asked, day, now) is some(entry) {
+        @holds(asked.query, asked.visitor, entry)
+      }
+    }
+  }
+
+  claim if input is :arrive(asked) and not completes(result, asked.visitor) {
+    any day in asked.dates.first..=asked.dates.last { (old self).offer(asked, day, now) is none }
   }
 
   // An arrival is answered at once, or sets a timer for its deadline. That timer ends the search.
@@ -122,7 +159,9 @@ pub fn Server.handle(edit self, now: Millis, input: Input) -> List<Action> {
     }
   }
 
+  proof arrivals_stay(@node.history, input)
   @node.remember(input)
+  prove every _, each_desk in @desks { each_desk.is_explained_by(@node.history) }
 
   // A reply to an earlier boot's call has no connection to arrive on.
   if input is :reply(results) and results.piece.id.boot != @node.boot { return [] }

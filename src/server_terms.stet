@@ -5,6 +5,20 @@ spec fn Server.search(self, query: Query, visitor: VisitorId) -> Search? {
   if @desks.get(query) is some(desk) { desk.search(visitor) } else { none }
 }
 
+spec fn Server.holds(self, query: Query, visitor: VisitorId, entry: Entry) -> Bool {
+  @desks.get(query) is some(desk) and desk.holds(visitor, entry)
+}
+
+spec fn Server.kept(self, query: Query, day: Day) -> Kept? {
+  if @desks.get(query) is some(desk) { desk.shelf.days.get(day) } else { none }
+}
+
+// The kept line that a search should take for a date, if it arrives now.
+spec fn Server.offer(self, asked: Request, day: Day, now: Millis) -> Entry? {
+  request = after_changes(@node.history, asked)
+  usable_entry(@kept(asked.query, day), request, now, @node.cluster.keep)
+}
+
 spec fn Server.is_fetching(self, query: Query, id: PieceId) -> Bool {
   @desks.get(query) is some(desk) and desk.is_fetching(id)
 }
