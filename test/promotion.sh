@@ -1,12 +1,11 @@
 #!/bin/sh
-# Runs a large promotion with faults through the built program, and checks the printed report.
+# Runs a large promotion with faults through the built program, with and without keeping, and
+# checks the printed report.
 set -eu
 
 "$PROGRAM" promotion --visitors 50000 --faults > scenario
-"$PROGRAM" run scenario > report
-tail -5 report
 
-awk '
+check='
   function fail(why) { print why; has_failed = 1; exit 1 }
   function end_answer() { if (is_complete && next_day != last_day + 1) fail("a date is missing before line " NR) }
 
@@ -20,6 +19,8 @@ awk '
     last_day = substr($NF, length($NF) - 1) + 0
   }
   /^  2027-/ && is_complete { if (substr($1, 9, 2) + 0 != next_day++) fail("a wrong date on line " NR) }
+  /, kept$/ { kept++ }
+  /^dates from kept results: / { reported_kept = $NF }
   /^call [0-9]+: / { calls++ }
   /^calls: / { reported_calls = $2; avoided = $(NF - 1) }
 
@@ -29,6 +30,14 @@ awk '
     if (answers != 50000) fail("expected 50000 answers, but got " answers)
     if (complete < 40000) fail("only " complete " searches were complete")
     if (calls != reported_calls) fail("the summary disagrees with the " calls " calls listed")
+    if (kept != reported_kept) fail("the summary disagrees with the " kept " kept dates listed")
+    if ((kept > 0) != (keep != "0s")) fail(kept + 0 " dates were kept with --keep " keep)
     if (avoided < 45000) fail("only " avoided " calls were avoided")
   }
-' report
+'
+
+for keep in 0s 5s; do
+  "$PROGRAM" run scenario --keep "$keep" > report
+  tail -6 report
+  awk -v keep="$keep" "$check" report
+done

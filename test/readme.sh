@@ -2,6 +2,8 @@
 # Checks that the built program prints the promotion figures that README.md gives.
 set -eu
 
-grep -E '^    (searches|calls|dates fetched|waits[a-z ]*): ' "$(dirname "$0")/../README.md" | cut -c 5- > expected
-"$PROGRAM" promotion --faults | "$PROGRAM" run --summary > printed
+grep -E '^    (searches|calls|dates [a-z ]*|waits[a-z ]*): ' "$(dirname "$0")/../README.md" | cut -c 5- > expected
+"$PROGRAM" promotion --faults > scenario
+"$PROGRAM" run scenario --summary > printed
+"$PROGRAM" run scenario --summary --keep 5s >> printed
 diff expected printed
