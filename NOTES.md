@@ -1,7 +1,7 @@
 # Notes
 
 ## Open questions about the spec
-None.
+- Should a visitor who moves forget a change that an earlier server knew of when they arrived? The new server acts "as for any arrival", but if it missed the change, that would break rule 12. So the search keeps the stricter freshness, which can cost a call.
 
 ## Rules that must always hold
 1. A complete answer has every date that I asked for, exactly once, and no other.
@@ -15,38 +15,47 @@ None.
 9. Late results never give me a date twice, or one that's older than I allowed.
 10. I never wait for a date that my server was keeping, fresh enough for me, when I arrived.
 11. Kept or not, no date comes twice, or for another route or filters, or older than I allowed.
-12. If my server knew of a change when I arrived, I get nothing for that route from a call that started before the change.
+12. If my server knew of a change when I arrived, I get nothing for that route from a call that started before the change, wherever I move afterwards.
+13. With `move`, my search never ends as `server quit` or `server crashed`, and it ends as `server down` only if no server is up.
+14. Without `move`, nobody is moved, and the report says nothing of moves.
+
+A visitor brings no dates or subscriptions to a new server. So after a move, rules 3, 8 and 10 are about the server that they're on, and what they registered for from there.
 
 ## Other rules
 - A call is one piece: a route, its filters and a set of dates, which may have gaps. The report also counts the dates that were fetched.
 - Filters match only when they're the same set. A search for `nonstop` doesn't join an unfiltered piece and sift its results.
 - The servers' clocks agree.
-- A visitor is registered from when the piece's owner hears of them, until they leave, get their answer or pass their deadline. A subscription that's still on the network doesn't stop a cancellation, and that visitor's dates are fetched again.
+- A visitor is registered from when the piece's owner hears of them, until they leave, get their answer, pass their deadline or are withdrawn by a server that they've lost. A subscription that's still on the network doesn't stop a cancellation, and that visitor's dates are fetched again.
+- A visitor has one registration for a piece. A subscription from after a move replaces an earlier one, and no message from before that move undoes it.
 - A visitor can register for a call that was just given up. If their subscription reaches the calling server before the reply, they get the reply too.
 - A stream of visitors who each leave within two network delays of their call can keep another from ever registering, so that they time out on a healthy network.
 - A search waits up to a round for its server's turn, and meanwhile joins no piece that's announced. With 1,000 servers and the default delay, a lone search can time out before its turn.
 - A search avoids servers that have let it down, as it can't tell a cut link from a slow airline. That costs calls: about 70% more in the default promotion, if every reply is 6s late.
 - An owner whose own visitor leaves finishes the call for the others.
 - A call that was given up is never canceled. Its server isn't told who leaves after that, so a late reply may go to a server whose registered visitors have gone.
-- "Without sharing" replays the same searches and faults, with each search calling at once for all of its dates and again when the reply is overdue. It keeps nothing and ignores changes, and its random losses are drawn separately.
+- "Without sharing" replays the same searches and faults, with each search calling at once for all of its dates and again when the reply is overdue. Its visitors move in the same way, and call at once from the new server. It keeps nothing and ignores changes, and its random losses are drawn separately.
 - Canceled and unanswered calls count as calls. The number avoided is the difference between the two runs, so faults or a subscription that crosses a cancellation can make it negative, and it includes a search that timed out before its server's turn. The summary gives both runs' complete answers for that reason.
 - Results are kept for `keep` from their call's start, and are gone at exactly that age. The default keeps nothing.
 - A reply that's young enough to keep is sent once to every other server, even if it's late, nobody is waiting, or its call was canceled while it was on the way. A lost copy isn't made up for, and a duplicated reply isn't sent on again.
 - A server keeps any results that reach it young enough, including those that it's sent for a subscription. It never asks for kept results, and has none after a restart.
 - Of the kept results for a date, the call that started last wins. On a tie, the first to come stays.
-- An arriving search takes every kept date that's fresh enough, even if a newer call is underway, and a date once taken stays. For its other dates it can't join a piece that its server knows has finished. A takeover still calls for the whole piece.
+- An arriving search takes every kept date that's fresh enough, even if a newer call is underway, and a date once taken stays until the visitor loses that server. For its other dates it can't join a piece that its server knows has finished. A takeover still calls for the whole piece.
 - A change is one message from the airline to each server. Once a server has heard, calls for that route that started before the change's `at` are too old for the searches that arrive there afterwards, whatever their filters and dates. The latest `at` counts, and a restart forgets it.
 - A search that arrives in the same millisecond as the news of a change came before it.
 - Kept results and changes travel on the same network as everything else, so sending them shifts the random delays and losses of later messages.
-- Only a date that was taken on arrival is reported as kept, and only if its line is shown: a visitor who leaves has no lines.
-- A wait runs from arrival to answer, and only complete searches count. Of N waits, shortest first, the median is number N/2 and 95% is number 0.95 × N, both rounded up.
+- Only a date that was taken on arrival at the last server is reported as kept, and only if its line is shown: a visitor who leaves has no lines.
+- A wait runs from the first arrival to the answer, and only complete searches count. Of N waits, shortest first, the median is number N/2 and 95% is number 0.95 × N, both rounded up.
 - A visitor whose subscription crosses the end of its piece still gets the results. Whatever `keep` says, they're held for that, and waited for, as long as a silent owner is or for one round trip, whichever is longer. If they don't come, the visitor's server calls for just the dates that it lacks.
-- Freshness is judged once, against the search's arrival, so an answer doesn't go stale while its visitor waits.
+- Freshness is judged once, against the search's first arrival, so an answer doesn't go stale while its visitor waits.
 - A search takes a date from the first suitable results to reach its server, even from a piece that it didn't join.
 - A search that times out shows the dates that it has, and lists the rest. An answer in the deadline's own millisecond is too late.
-- Within one millisecond, outages come first, then arrivals, then visitors leaving, then deadlines, and then everything else.
-- A visitor is lost with their server, and one who arrives while it's down is turned away. Nobody is moved to another server.
-- A server can't tell a crashed peer from a cut link, so that peer's visitors keep a piece going until their deadlines.
+- Within one millisecond, outages come first, then first arrivals, then arrivals by a move, then visitors leaving, then deadlines, and then everything else. Visitors who lose a server together move in the scenario's order.
+- Without `move`, a visitor is lost with their server, and one who arrives while it's down is turned away.
+- With `move`, either of them reaches another server that much later: the first that's up then, counting on from the lost one, which itself comes last. If none is up, the search ends then as `server down`.
+- The new server treats a moved search as any arrival. It applies the changes that it has heard by then, and may join a piece of the lost server's, if it doesn't know yet that it's lost.
+- A visitor who times out on the way has no dates. A move that ends in the deadline's own millisecond is shown and counted, but the search takes nothing there, even if it's kept.
+- Only a move that reached a server is shown or counted, and `moves:` counts those of the run with sharing. The server that a search names is listed first, even if it was down.
+- A server can't tell a crashed peer from a cut link, so that peer's visitors keep a piece going until their deadlines, unless they join it again after a move.
 - Servers that can't reach each other fetch separately. That costs calls, but no answer is wrong.
 - Where faults overlap, each has its own chance to lose a message, the longest lag applies, and there are at most two copies. The airline answers a duplicated call once.
 - The schedules are made up from the route, filters, date and time.
