@@ -203,14 +203,15 @@ fn set(edit scenario: Scenario, name: Str, value: Str) {
     "delay" => scenario.delay = parse_span(value)
     "call" => scenario.call_time = parse_span(value)
     "keep" => scenario.keep = parse_time(value)
+    "move" => scenario.move_time = parse_time(value)
     else => fail unknown_line()
   }
 }
 
 fn unknown_line() -> Invalid {
   Invalid {
-    message: "expected servers N, seed N, delay TIME, call TIME, keep TIME, search NAME, "
-      + "crash, quit, fault or change",
+    message: "expected servers N, seed N, delay TIME, call TIME, keep TIME, move TIME, "
+      + "search NAME, crash, quit, fault or change",
   }
 }
 

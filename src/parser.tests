@@ -7,6 +7,7 @@ test "every kind of line" {
     delay 1ms..2ms
     call 1.5s
     keep 5s
+    move 100ms
 
     search ann server=4 at=1s route=A-B dates=1970-01-02..1970-01-04 filters=y,x fresh=0s wait=1m leave=2s
     crash server=1 at=1s back=2s
@@ -29,6 +30,7 @@ test "every kind of line" {
     delay: Span { shortest: 1, longest: 2 },
     call_time: Span { shortest: 1500, longest: 1500 },
     keep: 5000,
+    move_time: 100,
     visits: [Visit { name: "ann", server: 4, arrives: 1000, leaves: 2000, request }],
     outages: [
       Outage { server: 1, is_crash: true, from: 1000, until: 2000 },
@@ -66,6 +68,11 @@ test "a mistake is refused, with its line" {
     ("keep", "keep TIME"),
     ("keep -1s", "whole milliseconds"),
     ("keep 1s..2s", "whole milliseconds"),
+    ("move", "move TIME"),
+    ("move soon", "whole milliseconds"),
+    ("move -1ms", "whole milliseconds"),
+    ("move 1s..2s", "whole milliseconds"),
+    ("move 1s 2s", "move TIME"),
     ("search server=1", "visitor's name"),
     ("search ann server=4", "1 to 3"),
     ("search ann server=1", "at= is missing"),
@@ -97,6 +104,8 @@ test "a mistake is refused, with its line" {
 
 expect parse("{search}\n{search}") fails Mistake { line: 2, message: "ann has already searched" }
 expect parse("keep 1s\nkeep 2s") fails Mistake { line: 2, message: "keep is given twice" }
+expect parse("move 0s\nmove 0s") fails Mistake { line: 2, message: "move is given twice" }
+expect (parse("").move_time, parse("move 0s").move_time) == (none, some(0))
 expect parse("{search}\nservers 2") fails Mistake { line: 2, .. }
 
 test "damaged text is read or refused, without a panic" (position: u8, new_byte: u8) {

@@ -28,7 +28,8 @@ pub data Scenario {
   delay: Span = Span { shortest: 5, longest: 20 },
   call_time: Span = Span { shortest: 2000, longest: 2000 },
   keep: Millis = 0,
-  visits: List<Visit> = [],  // A visitor's id is their position here.
+  move_time: Millis? = none,  // Without this, a visitor is lost with their server.
+  visits: List<Visit> = [],   // A visitor's id is their position here.
   outages: List<Outage> = [],
   faults: List<Fault> = [],
   changes: List<Change> = [],
@@ -40,6 +41,24 @@ fn is_during(now: Millis, from: Millis, until: Millis?) -> Bool {
 
 pub fn Scenario.is_down(self, server: ServerId, now: Millis) -> Bool {
   @outages.any(outage => outage.server == server and is_during(now, outage.from, outage.until))
+}
+
+// Returns where a visitor goes: the first server that's up, counting on from the one that they
+// lost, which itself comes last.
+pub fn Scenario.next_server(self, lost: ServerId, now: Millis) -> ServerId? {
+  require lost <= @servers
+
+  var down = Set<ServerId>()
+  for outage in @outages {
+    if is_during(now, outage.from, outage.until) { down.add(outage.server) }
+  }
+
+  for passed in 0..@servers {
+    server = (lost + passed) % @servers + 1
+    if not down.has(server) { return server }
+  }
+
+  none
 }
 
 pub fn Fault.applies(self, sender: Host, receiver: Host, now: Millis) -> Bool {

@@ -4,21 +4,25 @@ import ./airline
 import ./network { Network }
 import ./protocol { Action, Answer, Cluster, Input, Outcome }
 import ./scenario { Outage, Scenario }
-import ./schedules { Change, Millis, Piece, PieceId, Results, ServerId, VisitorId }
+import ./schedules { Change, Millis, Piece, PieceId, Request, Results, ServerId, VisitorId }
 import ./server { Server }
 
 pub type Fate = unanswered | answered(Millis) | canceled(Millis)
 pub data Call { piece: Piece, fate: Fate = :unanswered }
 
 pub data Run {
-  answers: List<Answer>,      // In the order of the scenario's visits.
-  calls: Map<PieceId, Call>,  // In the order that they were made.
+  answers: List<Answer>,        // In the order of the scenario's visits.
+  paths: List<List<ServerId>>,  // Each visitor's first server, and then those that they moved to.
+  calls: Map<PieceId, Call>,    // In the order that they were made.
 }
 
 type Event =
   | stop(Outage)
   | restart(ServerId)
   | arrive(VisitorId)
+  | finish_move(VisitorId)
+  | leave(VisitorId)
+  | time_out_moving(VisitorId)
   | deliver(ServerId, Input)
   | wake(ServerId, boot: Int, Input)
   | call_arrives(Piece)
@@ -30,9 +34,9 @@ type Event =
 fn Event.rank(self) -> Int {
   match self {
     :stop(_) | :restart(_) => 0
-    :arrive(_) => 1
-    :deliver(_, :leave(_, _)) => 2
-    :wake(_, _, :timer(_, :deadline(_))) => 3
+    :arrive(_) | :finish_move(_) => 1
+    :leave(_) => 2
+    :wake(_, _, :timer(_, :deadline(_))) | :time_out_moving(_) => 3
     else => 4
   }
 }
@@ -51,6 +55,7 @@ type World {
   network: Network,
   machines: List<Machine>,
   answers: List<Answer?>,
+  paths: List<List<ServerId>>,
   calls: Map<PieceId, Call> = Map(),
   received_by_airline: Set<PieceId> = Set(),
   canceled_at_airline: Set<PieceId> = Set(),
@@ -82,6 +87,7 @@ fn World.new(scenario: Scenario) -> World {
       server: Server(at + 1, 0, cluster_of(scenario)),
     }),
     answers: List.filled(scenario.visits.size, none),
+    paths: scenario.visits.map(visit => [visit.server]),
   }
 
   for outage in scenario.outages {
@@ -91,11 +97,7 @@ fn World.new(scenario: Scenario) -> World {
 
   for visit in scenario.visits {
     world.schedule(visit.arrives, :arrive(visit.request.visitor))
-    leaves = visit.leaves else continue
-    world.schedule(
-      leaves,
-      :deliver(visit.server, :leave(visit.request.query, visit.request.visitor)),
-    )
+    if visit.leaves is some(leaves) { world.schedule(leaves, :leave(visit.request.visitor)) }
   }
 
   for change in scenario.changes { world.schedule(change.at, :fares_change(change)) }
@@ -106,7 +108,7 @@ fn World.new(scenario: Scenario) -> World {
 fn World.finish(take self) -> Run {
   var answers = List<Answer>()
   for answer in take @answers { answers.push(take answer else panic("every search ends")) }
-  Run { answers, calls: take @calls }
+  Run { answers, paths: take @paths, calls: take @calls }
 }
 
 fn World.schedule(edit self, at: Millis, take event: Event) {
@@ -122,6 +124,9 @@ fn World.step(edit self) -> Bool {
     :stop(outage) => @stop(outage)
     :restart(id) => @restart(id)
     :arrive(visitor) => @arrive(visitor)
+    :finish_move(visitor) => @finish_move(visitor)
+    :leave(visitor) => @leave(visitor)
+    :time_out_moving(visitor) => if not @has_ended(visitor) { @end(visitor, :timed_out) }
     :deliver(id, input) => @deliver(id, input)
     :wake(id, boot, input) => if @machines[id - 1].boot == boot { @deliver(id, input) }
     :call_arrives(piece) => if @received_by_airline.add(piece.id) {
@@ -142,8 +147,16 @@ fn World.step(edit self) -> Bool {
 
 fn World.stop(edit self, outage: Outage) {
   stopping = @machines[outage.server - 1].server.take() else return
-  if not outage.is_crash { @perform(outage.server, stopping.quit(@now)) }
-  for visitor in @machines[outage.server - 1].visitors.keys() { @end(visitor, :server_crashed) }
+  if not outage.is_crash {
+    var farewell = stopping.quit(@now)
+
+    // Its visitors' searches aren't over if they can move.
+    if @scenario.move_time is not none { farewell.retain(action => action is not :answer(_)) }
+    @perform(outage.server, farewell)
+  }
+
+  stranded = replace(edit @machines[outage.server - 1].visitors, Set())
+  for visitor in stranded.keys().sorted() { @move_or_end(visitor, :server_crashed) }
 }
 
 fn World.restart(edit self, id: ServerId) {
@@ -156,10 +169,46 @@ fn World.restart(edit self, id: ServerId) {
 }
 
 fn World.arrive(edit self, visitor: VisitorId) {
-  visit = @scenario.visits[Int(visitor)]
-  if @machines[visit.server - 1].server is none { return @end(visitor, :server_down) }
-  @machines[visit.server - 1].visitors.add(visitor)
-  @deliver(visit.server, :arrive(visit.request))
+  id = @last_server(visitor)
+  if @machines[id - 1].server is none { return @move_or_end(visitor, :server_down) }
+  @machines[id - 1].visitors.add(visitor)
+  @deliver(id, :arrive(@request(visitor)))
+}
+
+// Deals with a visitor who has no server. The outcome is for a scenario without moves.
+fn World.move_or_end(edit self, visitor: VisitorId, outcome: Outcome) {
+  move_time = @scenario.move_time else return @end(visitor, outcome)
+  @schedule(@now + move_time, :finish_move(visitor))
+  deadline = @request(visitor).deadline
+  if deadline <= @now + move_time { @schedule(deadline, :time_out_moving(visitor)) }
+}
+
+fn World.finish_move(edit self, visitor: VisitorId) {
+  if @has_ended(visitor) { return }
+  id = @scenario.next_server(@last_server(visitor), @now) else return @end(visitor, :server_down)
+  @paths[Int(visitor)].push(id)
+
+  // In the deadline's own millisecond, even an answer from kept results would be too late.
+  if @now < @request(visitor).deadline { @arrive(visitor) }
+}
+
+fn World.leave(edit self, visitor: VisitorId) {
+  id = @last_server(visitor)
+  if @machines[id - 1].visitors.has(visitor) {
+    @deliver(id, :leave(@request(visitor).query, visitor))
+  } else if not @has_ended(visitor) {
+    @end(visitor, :left)
+  }
+}
+
+fn World.request(self, visitor: VisitorId) -> read Request {
+  @scenario.visits[Int(visitor)].request
+}
+
+fn World.has_ended(self, visitor: VisitorId) -> Bool { @answers[Int(visitor)] is not none }
+
+fn World.last_server(self, visitor: VisitorId) -> ServerId {
+  @paths[Int(visitor)].last() else panic("a path begins with the search's own server")
 }
 
 fn World.deliver(edit self, id: ServerId, input: Input) {
@@ -212,6 +261,6 @@ fn World.end(edit self, visitor: VisitorId, outcome: Outcome) {
 fn World.record(edit self, take answer: Answer) {
   position = Int(answer.visitor)
   if @answers[position] is not none { panic("a search ends only once") }
-  @machines[@scenario.visits[position].server - 1].visitors.swap_remove(answer.visitor)
+  @machines[@last_server(answer.visitor) - 1].visitors.swap_remove(answer.visitor)
   @answers[position] = answer
 }
