@@ -22,6 +22,14 @@ test "a lone search costs the same, shared or not" {
     ("\nfault lag=500ms", 2, 1),
     ("\nfault duplicate=100%", 1, 1),
     ("\nfault loss=100%", 5, 0),
+    ("\nmove 0s\ncrash server=1 at=0s", 1, 1),
+    ("\nmove 1s\nquit server=1 at=1s\ncrash server=2 at=3s", 3, 1),
+    ("\nmove 1s\nquit server=1 at=1s\nfault hosts=2,airline loss=100%", 5, 0),
+    ("\nmove 1s\nquit server=1 at=3s", 1, 1),
+    ("leave=2s\nmove 1s\nquit server=1 at=1s", 1, 0),
+    ("wait=2s\nmove 1s\nquit server=1 at=1s", 1, 0),
+    ("wait=3s\nmove 1s\nquit server=1 at=1s", 2, 0),
+    ("\nmove 1s\nquit server=1 at=1s back=3s\ncrash server=2 at=0s\ncrash server=3 at=2s", 1, 0),
   )
   scenario = parser.parse("{search} {more}")
   alone = cost(scenario)
@@ -42,6 +50,7 @@ fn all_on_one_server(edit rng: random.Rng) -> Scenario {
     call_time: Span { shortest: crowd.call_time.longest, longest: crowd.call_time.longest },
     visits: crowd.visits.map(visit => Visit { ..visit, server: 1 }),
     outages: crowd.outages.filter(outage => outage.server == 1),
+    move_time: if rng.chance(0.5) { none } else { some(rng.below(3000)) },
   }
 }
 
@@ -80,5 +89,5 @@ test "the first copy of a call, and of its reply, is the one that counts" {
   replied = min(call, call_again) + twin.draw_call_time()
   [reply, reply_again] = twin.arrivals(:airline, :server(1), replied) else panic("it's duplicated")
   expect call != call_again and reply != reply_again
-  expect reply_time(edit network, scenario.visits[0], 0) == min(reply, reply_again)
+  expect reply_time(edit network, 1, 0) == min(reply, reply_again)
 }
