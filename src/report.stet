@@ -2,7 +2,7 @@
 import time
 import ./protocol { Answer, Outcome }
 import ./scenario { Scenario, Visit }
-import ./schedules { Day, Millis, PieceId, Query }
+import ./schedules { Day, Millis, PieceId, Query, ServerId }
 import ./simulation { Call, Run }
 import ./unshared { Cost }
 import ./waits
@@ -35,9 +35,16 @@ fn call_number(run: Run, id: PieceId) -> Int {
   1 + (run.calls.position(id) else panic("every piece has a call"))
 }
 
+fn describe_path(path: [ServerId]) -> Text {
+  (earlier, last) = (path[..path.size - 1], path[path.size - 1])
+  if earlier.is_empty() { return "server {last}" }
+  "server {last} (moved from {earlier.map(server => "{server}").join(", ")})"
+}
+
 fn answer_lines(run: Run, visit: Visit, answer: Answer) -> Text {
   dates = visit.request.dates
-  var text = "{visit.name}: {answer.outcome.text} at {seconds(answer.at)}, server {visit.server}, "
+  path = describe_path(run.paths[Int(answer.visitor)])
+  var text = "{visit.name}: {answer.outcome.text} at {seconds(answer.at)}, {path}, "
   text += "{describe(visit.request.query)} {date_range(dates.first, dates.last)}\n"
   for entry in answer.entries {
     schedule = entry.schedule
@@ -118,6 +125,7 @@ pub fn summary(scenario: Scenario, run: Run, without_sharing: Cost) -> Text {
     text += "dates from kept results: {kept}\n"
   }
 
+  if scenario.move_time is not none { text += "moves: {run.paths.sum(path => path.size - 1)}\n" }
   text += waits_line("waits", complete_waits(scenario, run))
   text + waits_line("waits without sharing", without_sharing.waits)
 }
