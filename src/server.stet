@@ -33,6 +33,13 @@ pub fn Server.new(id: ServerId, boot: Int, cluster: Cluster) -> Server {
   Server { node: Node.new(id, boot, cluster), changes: Changes.new() }
 }
 
+// Returns what a search would ask for if it arrived now, given the changes that have been heard.
+pub fn Server.apply_changes(self, take request: Request) -> Request {
+  claim result == after_changes(@node.history, old request)
+
+  @changes.apply_to(request)
+}
+
 pub fn Server.handle(edit self, now: Millis, input: Input) -> List<Action> {
   claim identical(@node.history, old @node.history + [input])
 

@@ -56,6 +56,7 @@ type World {
   machines: List<Machine>,
   answers: List<Answer?>,
   paths: List<List<ServerId>>,
+  fresh_since: List<Millis>,  // For each visitor, with the changes that their servers knew of.
   calls: Map<PieceId, Call> = Map(),
   received_by_airline: Set<PieceId> = Set(),
   canceled_at_airline: Set<PieceId> = Set(),
@@ -88,6 +89,7 @@ fn World.new(scenario: Scenario) -> World {
     }),
     answers: List.filled(scenario.visits.size, none),
     paths: scenario.visits.map(visit => [visit.server]),
+    fresh_since: scenario.visits.map(visit => visit.request.fresh_since),
   }
 
   for outage in scenario.outages {
@@ -170,9 +172,14 @@ fn World.restart(edit self, id: ServerId) {
 
 fn World.arrive(edit self, visitor: VisitorId) {
   id = @last_server(visitor)
-  if @machines[id - 1].server is none { return @move_or_end(visitor, :server_down) }
+  receiver = @machines[id - 1].server else return @move_or_end(visitor, :server_down)
+
+  // A change that this server knows of goes with the search, since the next may have missed it.
+  request =
+    receiver.apply_changes(Request { ..@request(visitor), fresh_since: @fresh_since[Int(visitor)] })
+  @fresh_since[Int(visitor)] = request.fresh_since
   @machines[id - 1].visitors.add(visitor)
-  @deliver(id, :arrive(@request(visitor)))
+  @deliver(id, :arrive(request))
 }
 
 // Deals with a visitor who has no server. The outcome is for a scenario without moves.

@@ -527,6 +527,34 @@ test "visitors who lose a server together arrive in the scenario's order" {
   expect played.day_counts() == [1, 2, 3]
 }
 
+test "a change that my server knew of still counts after I move to one that missed it" {
+  // The news reaches the first server at 1010ms. If I came before that, it isn't for me.
+  (arrives, is_kept) = each(("1010ms", true), ("1011ms", false))
+  played = play([
+    "move 1s",
+    "keep 1m",
+    "change route=LHR-JFK at=1s",
+    "fault hosts=2,airline from=1s until=1001ms loss=100%",
+    search("a", 2, "0s", 1, 1),
+    search("b", 1, arrives, 1, 1),
+    "{each("crash", "quit")} server=1 at=1500ms",
+  ])
+  expect played.answers[1].kept_dates() == [is_kept]
+}
+
+test "my new server applies a change that came after my first arrival" {
+  (at, is_kept) = each(("2990ms", true), ("2989ms", false))
+  played = play([
+    "move 2s",
+    "keep 1m",
+    "change route=LHR-JFK at={at}",
+    "crash server=1 at=0s",
+    search("a", 2, "0s", 1, 1),
+    search("b", 1, "1s", 1, 1),
+  ])
+  expect played.answers[1].kept_dates() == [is_kept]
+}
+
 // The tests below check the rules in NOTES.md on random scenarios, from outside the servers.
 
 fn for_scenarios(seed: u32, make: fn(edit random.Rng) -> Scenario, check: fn(Scenario)) {
