@@ -12,7 +12,7 @@ pub spec fn cancels(actions: [Action], id: PieceId) -> Bool {
 
 pub spec fn unsubscribes(actions: [Action], visitor: VisitorId) -> Bool {
   any action in actions {
-    action is :send(_, _, :unsubscribe(_, who)) and who == visitor
+    action is :send(_, _, :unsubscribe(_, who, _)) and who == visitor
   }
 }
 

@@ -114,9 +114,9 @@ pub fn Desk.end(edit self, edit node: Node, visitor: VisitorId, outcome: Outcome
   node.answer(Answer { visitor, outcome, at: node.now, entries })
   for id in search.joined {
     if id.owner == node.id {
-      @unregister(edit node, id, visitor)
+      @unregister(edit node, id, visitor, search.request.moves)
     } else if @board.get(id)?.status == :underway {
-      node.send(id.owner, @query, :unsubscribe(id, visitor))
+      node.send(id.owner, @query, :unsubscribe(id, visitor, search.request.moves))
     }
   }
 }
@@ -126,7 +126,7 @@ pub fn Desk.receive(edit self, edit node: Node, message: Message) {
   proved require if message is :results(results) { has_received(node.history, results) }
   claim @is_explained_by(node.history)
   claim withdraws_only_ended(old self, old node, self, node)
-  spec spared = if message is :unsubscribe(_, leaver) {
+  spec spared = if message is :unsubscribe(_, leaver, _) {
     Spared.all_but(leaver)
   } else {
     Spared.everyone
@@ -152,7 +152,7 @@ pub fn Desk.receive(edit self, edit node: Node, message: Message) {
       if status is :underway { @withdraw_absent_visitors(edit node, fetch) }
     }
     :subscribe(id, visitors) => @accept_subscription(edit node, id, visitors)
-    :unsubscribe(id, visitor) => @unregister(edit node, id, visitor)
+    :unsubscribe(id, visitor, moves) => @unregister(edit node, id, visitor, moves)
     :results(results) => {
       @keep(edit node, results)
       @use_results(edit node, results)
@@ -358,13 +358,11 @@ fn Desk.subscribe(edit self, edit node: Node, id: PieceId, visitors: [VisitorId]
   claim hands_over(old self, old node, self, node)
   claim spares(old self, old node, self, node, :everyone)
 
-  registrations = Map.of(
-    visitors,
-    visitor => (
-      visitor,
-      Registration { server: node.id, deadline: @searches[visitor].request.deadline },
-    ),
-  )
+  registrations = Map.of(visitors, visitor => {
+    Request { deadline, moves, .. } = @searches[visitor].request
+    (visitor, Registration { server: node.id, deadline, moves })
+  })
+
   if id.owner == node.id {
     @accept_subscription(edit node, id, registrations)
   } else {
@@ -536,7 +534,7 @@ fn Desk.withdraw_absent_visitors(self, edit node: Node, fetch: Fetch) {
   id = fetch.piece.id
   for visitor, registration in fetch.registered {
     if registration.server == node.id and not @searches.has(visitor) {
-      node.send(id.owner, @query, :unsubscribe(id, visitor))
+      node.send(id.owner, @query, :unsubscribe(id, visitor, registration.moves))
     }
   }
 }
@@ -609,10 +607,10 @@ fn Desk.use_results(edit self, edit node: Node, results: Results) {
   }
 }
 
-fn Desk.unregister(edit self, edit node: Node, id: PieceId, visitor: VisitorId) {
+fn Desk.unregister(edit self, edit node: Node, id: PieceId, visitor: VisitorId, moves: Int) {
   claim others_stay_registered(old @fetches, @fetches, visitor)
 
-  if @fetches.unregister(id, visitor) is some(unneeded) { @cancel(edit node, unneeded) }
+  if @fetches.unregister(id, visitor, moves) is some(unneeded) { @cancel(edit node, unneeded) }
 }
 
 fn Desk.cancel(edit self, edit node: Node, fetch: Fetch) {

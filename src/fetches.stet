@@ -3,7 +3,7 @@ import ./schedules { Millis, Piece, PieceId, ServerId, VisitorId }
 
 // Only the visitor's deadline makes a registration lapse. If silence did, a bad network could get a
 // piece canceled while somebody still needed it.
-pub data Registration { server: ServerId, deadline: Millis }
+pub data Registration { server: ServerId, deadline: Millis, moves: Int = 0 }
 
 pub data Fetch { piece: Piece, registered: Map<VisitorId, Registration> }
 
@@ -37,7 +37,8 @@ pub fn Fetches.open(edit self, take fetch: Fetch) {
 // Ends a fetch whoever is registered, because it was answered or is being handed over.
 pub fn Fetches.close(edit self, id: PieceId) -> Fetch? { @underway.swap_remove(id) }
 
-// Does nothing if the piece is no longer underway, or the visitor is already registered for it.
+// Does nothing if the piece is no longer underway. A visitor who's already registered for it is
+// followed to their new server, if they've moved since.
 pub fn Fetches.register(edit self, id: PieceId, visitor: VisitorId, registration: Registration) {
   claim @is_registered(id, visitor) == (old @underway).has(id)
   claim every piece: PieceId, other: VisitorId {
@@ -45,11 +46,15 @@ pub fn Fetches.register(edit self, id: PieceId, visitor: VisitorId, registration
   }
 
   edit fetch = @underway.get(id) else return
-  if not fetch.registered.has(visitor) { fetch.registered[visitor] = registration }
+  edit known = fetch.registered.get_or_insert(visitor, registration)
+  if registration.moves > known.moves {
+    known.server = registration.server
+    known.moves = registration.moves
+  }
 }
 
-// Returns the fetch to cancel, if nobody is left.
-pub fn Fetches.unregister(edit self, id: PieceId, visitor: VisitorId) -> Fetch? {
+// Spares a registration from after further moves. Returns the fetch to cancel, if nobody is left.
+pub fn Fetches.unregister(edit self, id: PieceId, visitor: VisitorId, moves: Int) -> Fetch? {
   claim not @is_registered(id, visitor)
   claim every piece: PieceId, other: VisitorId {
     if other != visitor and (old self).is_registered(piece, other) { @is_registered(piece, other) }
@@ -60,6 +65,7 @@ pub fn Fetches.unregister(edit self, id: PieceId, visitor: VisitorId) -> Fetch? 
   claim if @underway.get(id) is some(fetch) { not fetch.registered.is_empty() }
 
   edit fetch = @underway.get(id) else return none
+  if fetch.registered.get(visitor) is some(known) and known.moves > moves { return none }
   fetch.registered.swap_remove(visitor)
   if fetch.registered.is_empty() { @underway.swap_remove(id) } else { none }
 }

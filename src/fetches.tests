@@ -14,11 +14,11 @@ fn shared_by_ann_and_bob() -> Fetches {
 
 test "only the last visitor to leave cancels a piece, however often the first says so" {
   var fetches = shared_by_ann_and_bob()
-  expect fetches.unregister(id, ann) is none
-  expect fetches.unregister(id, ann) is none
-  expect fetches.unregister(id, VisitorId(3)) is none
-  expect fetches.unregister(id, bob) is not none
-  expect fetches.unregister(id, bob) is none
+  expect fetches.unregister(id, ann, moves: 0) is none
+  expect fetches.unregister(id, ann, moves: 0) is none
+  expect fetches.unregister(id, VisitorId(3), moves: 0) is none
+  expect fetches.unregister(id, bob, moves: 0) is not none
+  expect fetches.unregister(id, bob, moves: 0) is none
 }
 
 test "a piece lasts until the latest deadline" {
@@ -27,4 +27,15 @@ test "a piece lasts until the latest deadline" {
   expect fetches.underway[id].registered.keys() == [bob]
   expect fetches.expire(id, 200) is not none
   expect fetches.underway.is_empty()
+}
+
+test "a registration follows its visitor's moves, and older news of them is ignored" {
+  var fetches = shared_by_ann_and_bob()
+  moved = Registration { server: 3, deadline: 200, moves: 2 }
+  fetches.register(id, bob, moved)
+  fetches.register(id, bob, Registration { server: 1, deadline: 200, moves: 1 })
+  expect fetches.unregister(id, ann, moves: 0) is none
+  expect fetches.unregister(id, bob, moves: 1) is none
+  expect fetches.underway[id].registered.values() == [moved]
+  expect fetches.unregister(id, bob, moves: each(2, 3)) is not none
 }

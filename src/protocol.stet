@@ -50,7 +50,7 @@ pub type Status = underway | finished | canceled | abandoned
 pub type Message =
   | notice(Frozen<Fetch>, Status)
   | subscribe(PieceId, Map<VisitorId, Registration>)
-  | unsubscribe(PieceId, VisitorId)
+  | unsubscribe(PieceId, VisitorId, moves: Int)
   | results(Frozen<Results>)
 
 pub type Timer = turn | pulse | deadline(VisitorId) | forget(PieceId) | discard(Frozen<Results>)

@@ -26,6 +26,7 @@ pub data Request {
   dates: Dates,
   fresh_since: Millis,  // A call that started before this is too old for the visitor.
   deadline: Millis,
+  moves: Int = 0,  // How often the visitor has moved, so that older news of them can be ignored.
 }
 
 // A server forgets its serial numbers when it stops, so an id also says which boot it's from.

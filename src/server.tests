@@ -147,6 +147,20 @@ test "a lost unsubscription is repeated when the owner next lists the visitor" {
   expect has_cancel(first.hear(260, second.hear(255, first.pulse(250))))
 }
 
+test "a visitor who comes back to a server isn't withdrawn by what it said before it stopped" {
+  var (first, second, _) = one_piece_underway()
+  _ = first.hear(8, second.handle(6, :arrive(request(2, 3, visitor: 2))))
+  _ = first.leave(100, 1)
+  farewell = second.quit(200)
+
+  var restarted = Server(2, 1, cluster)
+  _ = restarted.hear(255, first.pulse(250))  // Its unsubscription is lost.
+  back = Request { ..request(2, 3, visitor: 2), moves: 1 }
+  _ = first.hear(305, restarted.handle(300, :arrive(back)))
+  expect not has_cancel(first.hear(310, farewell))
+  expect has_cancel(first.hear(405, restarted.leave(400, 2)))
+}
+
 test "a restarted server ignores the reply to a call from before" {
   (_, _, piece) = one_piece_underway()
   var restarted = Server(1, 1, cluster)

@@ -38,7 +38,8 @@ spec fn Server.knows_ended(self, query: Query, id: PieceId) -> Bool {
 // Whether the input says that this visitor has left or run out of time.
 spec fn is_exit_of(input: Input, visitor: VisitorId) -> Bool {
   match input {
-    :leave(_, who) | :timer(_, :deadline(who)) | :message(_, :unsubscribe(_, who)) => who == visitor
+    :leave(_, who) | :timer(_, :deadline(who)) | :message(_, :unsubscribe(_, who, _)) =>
+      who == visitor
     else => false
   }
 }

@@ -175,8 +175,12 @@ fn World.arrive(edit self, visitor: VisitorId) {
   receiver = @machines[id - 1].server else return @move_or_end(visitor, :server_down)
 
   // A change that this server knows of goes with the search, since the next may have missed it.
-  request =
-    receiver.apply_changes(Request { ..@request(visitor), fresh_since: @fresh_since[Int(visitor)] })
+  request = receiver.apply_changes(Request {
+    ..@request(visitor),
+    fresh_since: @fresh_since[Int(visitor)],
+    moves: @paths[Int(visitor)].size - 1,
+  })
+
   @fresh_since[Int(visitor)] = request.fresh_since
   @machines[id - 1].visitors.add(visitor)
   @deliver(id, :arrive(request))

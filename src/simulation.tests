@@ -555,6 +555,50 @@ test "my new server applies a change that came after my first arrival" {
   expect played.answers[1].kept_dates() == [is_kept]
 }
 
+test "a moved visitor who joins the same piece again gets its results on their new server" {
+  played = play([
+    "move 100ms",
+    "call 2100ms",
+    search("a", 1, "0s", 1, 3),
+    search("b", 2, "100ms", 1, 3),
+    "crash server=2 at=1s",
+  ])
+  expect played.answers.map(answer => answer.at) == [2120, 2130]
+}
+
+test "a server that I've moved from can't withdraw me" {
+  // It says that I've gone once it's back, or as it quits but late. I may be on the piece's owner.
+  played = play([
+    "move 100ms",
+    search("a", 1, "0s", 1, 3, "leave=500ms"),
+    search("b", 2, "100ms", 1, 3),
+    each(
+      "crash server=2 at=900ms back=950ms\nfault hosts=1,2 from=1010ms until=1011ms lag=100ms",
+      "quit server=2 at=1s\nfault hosts=1,2 from=1s lag=300ms",
+      "quit server=2 at=1s\nfault hosts=1,2 from=1s lag=300ms\ncrash server=3 at=0s",
+    ),
+  ])
+  expect played.calls.map((_, call) => call.fate) == [:answered(2020)]
+  expect played.answers[1].at <= 2030
+}
+
+test "a piece isn't kept going for a moved visitor who joined it again and then left" {
+  played = play(["move 100ms", search("a", 1, "0s", 1, 3, "leave=2500ms"), "crash server=1 at=1s"])
+  expect played.calls.map((_, call) => call.fate) == [:unanswered, :canceled(2500)]
+}
+
+test "a quitting server cancels a call whose only visitor had moved to it" {
+  played = play([
+    "move 100ms",
+    search("a", 1, "0s", 1, 3, "leave=500ms"),
+    search("b", 3, "100ms", 1, 3),
+    "crash server=3 at=1s",
+    "quit server=1 at=1500ms",
+  ])
+  expect played.calls.value_at(0).fate == :canceled(1500)
+  expect played.paths[1] == [3, 1, 2]
+}
+
 // The tests below check the rules in NOTES.md on random scenarios, from outside the servers.
 
 fn for_scenarios(seed: u32, make: fn(edit random.Rng) -> Scenario, check: fn(Scenario)) {
