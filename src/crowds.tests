@@ -111,6 +111,37 @@ pub fn lagging(edit rng: random.Rng) -> Scenario {
   scenario
 }
 
+// As well as that, visitors move, and servers keep stopping. Some are back before a move ends, and
+// some visitors give up just as theirs does.
+pub fn moving(edit rng: random.Rng) -> Scenario {
+  var scenario = if rng.chance(0.25) { lagging(edit rng) } else { stormy(edit rng) }
+  move_time = pick(edit rng, [0, 10, 100, rng.below(1500)])
+  scenario.move_time = move_time
+  for _ in 0..1 + rng.below(6) {
+    visit = scenario.visits[rng.below(scenario.visits.size)]
+    from = visit.arrives + pick(edit rng, [0, move_time, rng.below(2500)])
+    scenario.outages.push(Outage {
+      server: if rng.chance(0.5) { visit.server } else { 1 + rng.below(scenario.servers) },
+      is_crash: rng.chance(0.5),
+      from,
+      until: from + max(1, pick(edit rng, [1, move_time, move_time + 1, rng.below(3000)])),
+    })
+  }
+
+  for edit visit in scenario.visits {
+    outage = scenario.outages[rng.below(scenario.outages.size)]
+    moved = max(outage.from, visit.arrives) + move_time
+    if outage.server != visit.server or moved == visit.arrives { continue }
+    match rng.below(6) {
+      0 => visit.leaves = moved
+      1 => visit.request.deadline = moved
+      else => {}
+    }
+  }
+
+  scenario
+}
+
 // Everyone is patient and the network is healthy, but one server stops while it has a call out.
 pub fn one_outage(edit rng: random.Rng) -> Scenario {
   var scenario = if rng.chance(0.25) { distant(edit rng) } else { patient(edit rng) }
@@ -125,6 +156,11 @@ pub fn one_outage(edit rng: random.Rng) -> Scenario {
   })
 
   scenario
+}
+
+// The same, and its visitors move.
+pub fn one_outage_and_moves(edit rng: random.Rng) -> Scenario {
+  Scenario { ..one_outage(edit rng), move_time: pick(edit rng, [0, 100, rng.below(3000)]) }
 }
 
 // Everyone is patient and has registered, and no call has ended, when several servers stop in turn.

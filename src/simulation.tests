@@ -1,5 +1,6 @@
 import random
 import ./crowds
+import ./fetches { Registration }
 import ./parser
 import ./scenario { Visit }
 import ./schedules { Day }
@@ -620,8 +621,64 @@ fn for_keeping_scenarios(
   }
 }
 
+// A slow model of where a visitor is. They lose the server at `until`.
+data Stay { server: ServerId, from: Millis, until: Millis? }
+
+// Returns the servers that the visitor has reached by a time, if their search goes on that long.
+fn Scenario.stays(self, visit: Visit, by: Millis) -> List<Stay> {
+  var stays = List<Stay>(), server = visit.server, from = visit.arrives
+  while from <= by {
+    moments = [from] + @outages.map(outage => outage.from)
+    until = moments.filter(moment => moment >= from and @is_down(server, moment)).min()
+    stays.push(Stay { server, from, until })
+    from = (until else break) + (@move_time else break)
+    var up = List<ServerId>()
+    for other in 1..=@servers {
+      if not @is_down(other, from) { up.push(other) }
+    }
+
+    server = up.first_where(other => other > server) else up.first() else break
+  }
+
+  stays
+}
+
+// Returns the visit as its last server saw it.
+fn Scenario.last_arrival(self, answer: Answer) -> Visit {
+  visit = @visits[Int(answer.visitor)]
+  stays = @stays(visit, answer.at)
+  Visit { ..visit, server: stays[stays.size - 1].server, arrives: stays[stays.size - 1].from }
+}
+
+// Returns when the visitor lost their last server, if their search then ended during a move.
+fn Scenario.lost_on_the_way(self, answer: Answer) -> Millis? {
+  lost = try @stays(@visits[Int(answer.visitor)], answer.at).last()?.until
+  if @move_time is not none and lost <= answer.at { lost } else { none }
+}
+
+test "I move just as the model does, and am turned away only if no server is up" (seed: u32) {
+  for_scenarios(seed, crowds.moving, scenario => {
+    played = run(scenario)
+    move_time = scenario.move_time else panic("these visitors move")
+    for at, answer in played.answers {
+      visit = scenario.visits[at]
+      stays = scenario.stays(visit, answer.at)
+      expect played.paths[at] == stays.map(stay => stay.server)
+      expect answer.outcome is not :server_quit | :server_crashed
+
+      if answer.outcome is :server_down {
+        for server in 1..=scenario.servers { expect scenario.is_down(server, answer.at) }
+      }
+
+      lost = scenario.lost_on_the_way(answer) else continue
+      expect answer.at <= lost + move_time and answer.entries.is_empty()
+      expect (answer.outcome is :server_down) == (answer.at == lost + move_time)
+    }
+  })
+}
+
 test "whatever fails, each line of an answer is right, fresh and there once" (seed: u32) {
-  for_scenarios(seed, each(crowds.stormy, crowds.lagging), scenario => {
+  for_scenarios(seed, each(crowds.stormy, crowds.lagging, crowds.moving), scenario => {
     played = run(scenario)
     for at, answer in played.answers {
       visit = scenario.visits[at]
@@ -647,7 +704,7 @@ test "whatever fails, each line of an answer is right, fresh and there once" (se
 }
 
 test "nothing is done for me in my deadline's millisecond, or after it" (seed: u32) {
-  for_scenarios(seed, each(crowds.last_moment, crowds.stormy), scenario => {
+  for_scenarios(seed, each(crowds.last_moment, crowds.stormy, crowds.moving), scenario => {
     played = run(scenario)
     for at, answer in played.answers {
       visit = scenario.visits[at]
@@ -661,7 +718,7 @@ test "nothing is done for me in my deadline's millisecond, or after it" (seed: u
 
     for id, call in played.calls {
       expect scenario.visits.any(
-        visit => visit.server == id.owner
+        visit => scenario.stays(visit, call.piece.started).last()?.server == id.owner
           and visit.request.query == call.piece.query
           and visit.arrives <= call.piece.started < visit.request.deadline
           and call.piece.days.any(
@@ -673,21 +730,22 @@ test "nothing is done for me in my deadline's millisecond, or after it" (seed: u
 }
 
 // Returns the visitors that the next event shows to be registered for a piece.
-fn World.registrations_shown(self) -> (PieceId, List<VisitorId>)? {
+fn World.registrations_shown(self) -> (PieceId, Map<VisitorId, Registration>)? {
   :deliver(_, :message(_, message)) = (try @queue.peek()).event else return none
   match message {
-    :subscribe(id, visitors) => (id, visitors.keys())
-    :notice(fetch, _) => (fetch.piece.id, fetch.registered.keys())
+    :subscribe(id, visitors) => (id, visitors)
+    :notice(fetch, _) => (fetch.piece.id, fetch.registered)
     else => none
   }
 }
 
-// Plays a scenario, and also returns the visitors who were seen to register for each piece.
-fn run_with_registrations(scenario: Scenario) -> (Run, Map<PieceId, Set<VisitorId>>) {
-  var world = World(scenario), registered = Map<PieceId, Set<VisitorId>>()
+// Plays a scenario, and also returns the visitors who were seen to register for each piece, with
+// how often they had moved.
+fn run_with_registrations(scenario: Scenario) -> (Run, Map<PieceId, Set<(VisitorId, Int)>>) {
+  var world = World(scenario), registered = Map<PieceId, Set<(VisitorId, Int)>>()
   loop {
     if world.registrations_shown() is some((id, visitors)) and world.calls[id].fate is :unanswered {
-      registered.get_or_insert(id, Set()).extend(visitors)
+      registered.get_or_insert(id, Set()).extend(visitors.map((who, given) => (who, given.moves)))
     }
 
     if not world.step() { break }
@@ -697,11 +755,15 @@ fn run_with_registrations(scenario: Scenario) -> (Run, Map<PieceId, Set<VisitorI
 }
 
 test "whatever fails, a piece is never canceled while a registered visitor waits" (seed: u32) {
-  for_scenarios(seed, each(crowds.stormy, crowds.lagging), scenario => {
+  for_scenarios(seed, each(crowds.stormy, crowds.lagging, crowds.moving), scenario => {
     (played, registered) = run_with_registrations(scenario)
     for id, visitors in registered {
       :canceled(at) = played.calls[id].fate else continue
-      for visitor in visitors { expect played.answers[Int(visitor)].at <= at }
+      for (visitor, moves) in visitors {
+        if played.answers[Int(visitor)].at <= at { continue }
+        stay = scenario.stays(scenario.visits[Int(visitor)], at)[moves]
+        expect scenario.move_time is not none and stay.until is some(lost) and lost <= at
+      }
     }
   })
 }
@@ -718,19 +780,21 @@ fn arrives_by(scenario: Scenario, sender: ServerId, receiver: ServerId, sent: Mi
 }
 
 test "I get the dates of an answered call that I registered for, one delay later" (seed: u32) {
-  for_scenarios(seed, each(crowds.stormy, crowds.lagging), scenario => {
+  for_scenarios(seed, each(crowds.stormy, crowds.lagging, crowds.moving), scenario => {
     (played, registered) = run_with_registrations(scenario)
     for at, answer in played.answers {
-      visit = scenario.visits[at]
+      visit = scenario.last_arrival(answer)
       dates = visit.request.dates
+      lost = scenario.lost_on_the_way(answer)
 
       // The time by which each date has to have come.
       var due = Map<Int, Millis>()
       for id, visitors in registered {
         call = played.calls[id]
         :answered(replied) = call.fate else continue
-        if not visitors.has(answer.visitor) { continue }
+        if not visitors.has((answer.visitor, played.paths[at].size - 1)) { continue }
         limit = arrives_by(scenario, id.owner, visit.server, replied) else continue
+        if lost is some(moving_from) and moving_from <= limit { continue }
         for day in call.piece.days {
           if dates.first <= day <= dates.last { due[day] = min(limit, due.get(day) else limit) }
         }
@@ -740,7 +804,7 @@ test "I get the dates of an answered call that I registered for, one delay later
         expect due.any((_, limit) => answer.at <= limit)
       }
 
-      if answer.outcome is not :complete | :timed_out { continue }
+      if answer.outcome is not :complete | :timed_out or lost is not none { continue }
       for day, limit in due {
         if answer.at <= limit { continue }
         expect answer.entries.any(
@@ -765,9 +829,9 @@ test "other visitors leaving never makes me wait for a second call" (seed: u32) 
 }
 
 test "once the faults are over, everyone who's still waiting gets an answer" (seed: u32) {
-  for_scenarios(seed, crowds.stormy, scenario => {
-    for at, answer in run(scenario).answers {
-      visit = scenario.visits[at]
+  for_scenarios(seed, each(crowds.stormy, crowds.moving), scenario => {
+    for answer in run(scenario).answers {
+      visit = scenario.last_arrival(answer)
       expect answer.at < crowds.calm_from + 15_000
       match answer.outcome {
         :complete => {}
@@ -837,7 +901,9 @@ test "when all is well, a date is fetched twice at once only for a fresher answe
 }
 
 test "a scenario always plays the same way" (seed: u32) {
-  for_scenarios(seed, crowds.stormy, scenario => { expect run(scenario) == run(scenario) })
+  for_scenarios(seed, each(crowds.stormy, crowds.moving), scenario => {
+    expect run(scenario) == run(scenario)
+  })
 }
 
 // A slow model of what a server knows: all that has reached it since it started, in order.
@@ -861,7 +927,8 @@ fn Heard.source(self, visit: Visit, day: Day, keep: Millis) -> PieceId? {
   usable.first_where(piece => usable.all(other => other.started <= piece.started))?.id
 }
 
-// Plays a scenario, and also returns what each visitor's server had heard when they arrived.
+// Plays a scenario, and also returns what each visitor's server had heard when they arrived. After
+// a move, that's the new server's results, and the changes that any of theirs had heard.
 fn run_with_model(scenario: Scenario) -> (Run, List<Heard>) {
   var world = World(scenario), heard = List.filled(scenario.servers, Heard {})
   var on_arrival = List.filled(scenario.visits.size, Heard {})
@@ -869,6 +936,14 @@ fn run_with_model(scenario: Scenario) -> (Run, List<Heard>) {
     match next.event {
       :stop(outage) => heard[outage.server - 1] = Heard {}
       :arrive(visitor) => on_arrival[Int(visitor)] = heard[scenario.visits[Int(visitor)].server - 1]
+      :finish_move(visitor) if not world.has_ended(visitor) => {
+        stays = scenario.stays(scenario.visits[Int(visitor)], next.at)
+        stay = stays[stays.size - 1]
+        if stay.from == next.at {
+          on_arrival[Int(visitor)].results = heard[stay.server - 1].results
+          on_arrival[Int(visitor)].changes += heard[stay.server - 1].changes
+        }
+      }
       :deliver(id, input) if not scenario.is_down(id, next.at) => match input {
         :change(change) => heard[id - 1].changes.push(change)
         :message(_, :results(results)) => heard[id - 1].results.push(results)
@@ -888,10 +963,16 @@ fn run_with_model(scenario: Scenario) -> (Run, List<Heard>) {
 test "I take just what my server keeps for me, and nothing from before a change it knew" (
   seed: u32,
 ) {
-  for_keeping_scenarios(seed, each(crowds.impatient, crowds.stormy, crowds.lagging), scenario => {
+  make = each(crowds.impatient, crowds.stormy, crowds.lagging, crowds.moving)
+  for_keeping_scenarios(seed, make, scenario => {
     (played, on_arrival) = run_with_model(scenario)
     for at, answer in played.answers {
-      (visit, heard) = (scenario.visits[at], on_arrival[at])
+      (visit, heard) = (scenario.last_arrival(answer), on_arrival[at])
+      if visit.arrives == visit.request.deadline {
+        expect answer.outcome is :timed_out | :left and answer.entries.is_empty()
+        continue
+      }
+
       dates = visit.request.dates
       var kept = List<(Day, PieceId)>()
       for day in dates.first..=dates.last {
@@ -903,6 +984,7 @@ test "I take just what my server keeps for me, and nothing from before a change 
       }
 
       if answer.outcome is not :complete | :timed_out { continue }
+      if scenario.lost_on_the_way(answer) is not none { continue }
       taken = answer.entries.filter(entry => entry.was_kept)
       expect taken.map(entry => (entry.schedule.day, entry.source)) == kept
       expect not answer.entries.any(entry => heard.rules_out(played.calls[entry.source].piece))
@@ -975,12 +1057,12 @@ fn Run.has_called_for(self, visit: Visit, day: Day, by: Millis) -> Bool {
 }
 
 test "after a crash or a quit, my dates are called for within one more round" (seed: u32) {
-  for_scenarios(seed, crowds.one_outage, scenario => {
+  for_scenarios(seed, each(crowds.one_outage, crowds.one_outage_and_moves), scenario => {
     played = run(scenario)
     outage = scenario.outages[0]
     known = known_lost_by(scenario, played, outage)
-    for at, answer in played.answers {
-      visit = scenario.visits[at]
+    for answer in played.answers {
+      visit = scenario.last_arrival(answer)
       if visit.server == outage.server and scenario.is_down(visit.server, answer.at) { continue }
       expect answer.outcome is :complete
 
@@ -999,7 +1081,7 @@ test "after a crash or a quit, my dates are called for within one more round" (s
 // A second server calls again only if the first heir's call ended before it could join, since
 // a takeover doesn't look at kept results.
 test "only a lost piece is taken over, and by one server at a time" (seed: u32) {
-  for_scenarios(seed, crowds.one_outage, scenario => {
+  for_scenarios(seed, each(crowds.one_outage, crowds.one_outage_and_moves), scenario => {
     played = run(scenario)
     outage = scenario.outages[0]
     var heir_ended = Map<PieceId, Millis>()
