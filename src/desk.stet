@@ -9,7 +9,7 @@
 part desk_terms
 
 import ./actions { cancels, cancels_nothing, completes, ends, unsubscribes }
-import ./fetches { Fetch, Fetches, Registration }
+import ./fetches { Fetch, Fetches, Registration, renewed }
 import ./history { explains, has_arrived, has_received }
 import ./node { Node }
 import ./protocol { Action, Answer, Input, Message, Outcome, Status, Timer, pulse_interval }
@@ -126,10 +126,10 @@ pub fn Desk.receive(edit self, edit node: Node, message: Message) {
   proved require if message is :results(results) { has_received(node.history, results) }
   claim @is_explained_by(node.history)
   claim withdraws_only_ended(old self, old node, self, node)
-  spec spared = if message is :unsubscribe(_, leaver, _) {
-    Spared.all_but(leaver)
-  } else {
-    Spared.everyone
+  spec spared = match message {
+    :subscribe(id, visitors) => Spared.all_but_moved(id, visitors)
+    :unsubscribe(_, leaver, moves) => Spared.all_but_withdrawn(leaver, moves)
+    :notice(_, _) | :results(_) => Spared.everyone
   }
 
   claim spares(old self, old node, self, node, spared)
@@ -358,10 +358,15 @@ fn Desk.subscribe(edit self, edit node: Node, id: PieceId, visitors: [VisitorId]
   claim hands_over(old self, old node, self, node)
   claim spares(old self, old node, self, node, :everyone)
 
-  registrations = Map.of(visitors, visitor => {
+  var registrations = Map<VisitorId, Registration>()
+  for visitor in visitors {
+    invariant every other, given in registrations {
+      given.server == node.id and @searches.has(other)
+    }
+
     Request { deadline, moves, .. } = @searches[visitor].request
-    (visitor, Registration { server: node.id, deadline, moves })
-  })
+    registrations[visitor] = Registration { server: node.id, deadline, moves }
+  }
 
   if id.owner == node.id {
     @accept_subscription(edit node, id, registrations)
@@ -547,8 +552,11 @@ fn Desk.accept_subscription(
 ) {
   proved require @is_explained_by(node.history)
   claim cancels_nothing(old node.outbox, node.outbox)
-  claim hands_over(old self, old node, self, node)
-  claim spares(old self, old node, self, node, :everyone)
+  claim spares(old self, old node, self, node, :all_but_moved(id, visitors))
+  claim if every visitor, given in visitors { given.server == node.id and @searches.has(visitor) } {
+    hands_over(old self, old node, self, node) and spares(old self, old node, self, node, :everyone)
+  }
+
   claim registers(old self, self, id, visitors)
   claim if not (old self).knows_ended(id) {
     every visitor, registration in visitors {
@@ -561,7 +569,7 @@ fn Desk.accept_subscription(
       invariant every other, given in visitors {
         earlier = (old self).registration(id, other)
         @registration(id, other)
-          == if _rest.has(other) { earlier } else { some(earlier else given) }
+          == if _rest.has(other) { earlier } else { some(renewed(earlier, given)) }
       }
 
       @fetches.register(id, visitor, registration)

@@ -99,7 +99,8 @@ pub spec fn Desk.knows_ended(self, id: PieceId) -> Bool {
   @sent.has(id) or @board.get(id) is some(sighting) and sighting.status is :canceled
 }
 
-// Whether each visitor who's new to the piece was registered just as given, if it was underway.
+// Whether each visitor who's new to the piece, or has moved since, was registered as given, if it
+// was underway.
 spec fn registers(
   before: Desk,
   after: Desk,
@@ -107,13 +108,58 @@ spec fn registers(
   visitors: Map<VisitorId, Registration>,
 ) -> Bool {
   every visitor, registration in visitors {
-    if before.is_fetching(id) and before.registration(id, visitor) is none {
-      after.registration(id, visitor) == registration
+    if before.is_fetching(id) {
+      after.registration(id, visitor) == renewed(before.registration(id, visitor), registration)
     }
   }
 }
 
-pub spec type Spared = everyone | all_but(VisitorId) | other_pieces_than(PieceId)
+// Whether the visitor is registered as before, or has moved to this server and registered again.
+pub spec fn Desk.still_registers(
+  self,
+  here: ServerId,
+  id: PieceId,
+  visitor: VisitorId,
+  earlier: Registration,
+) -> Bool {
+  @registration(id, visitor) is some(current)
+    and (current == earlier
+      or (@searches.has(visitor)
+        and current.server == here
+        and current.moves > earlier.moves
+        and current.deadline == earlier.deadline))
+}
+
+// Whether the reply is owed to where the visitor registered, or to this server if they're here now.
+pub spec fn Desk.still_owes(
+  self,
+  here: ServerId,
+  id: PieceId,
+  visitor: VisitorId,
+  earlier: Registration,
+) -> Bool {
+  @owes(id, earlier)
+    or (@searches.has(visitor) and @owes(id, Registration { ..earlier, server: here }))
+}
+
+pub spec type Spared =
+  | everyone
+  | all_but(VisitorId)
+  | all_but_withdrawn(VisitorId, moves: Int)
+  | all_but_moved(PieceId, Map<VisitorId, Registration>)
+  | other_pieces_than(PieceId)
+
+spec fn Spared.covers(self, id: PieceId, visitor: VisitorId, registration: Registration) -> Bool {
+  match self {
+    :everyone => true
+    :all_but(leaver) => leaver != visitor
+    :all_but_withdrawn(leaver, moves) => leaver != visitor or moves < registration.moves
+    :all_but_moved(piece, visitors) => not (piece == id
+      and visitors.get(visitor) is some(given)
+      and given.moves > registration.moves)
+    :other_pieces_than(piece) => piece != id
+  }
+}
 
 // What any step but a turn does to the pieces. It starts none, and any that it cancels was this
 // desk's and is gone. The visitors whom it spares keep their searches unless they're answered, and
@@ -139,9 +185,8 @@ pub spec fn spares(before: Desk, was: Node, after: Desk, node: Node, spared: Spa
     if before.registration(id, visitor) is some(registration)
         and registration.deadline > node.now
         and not completes(node.outbox, visitor)
-        and spared != :all_but(visitor)
-        and spared != :other_pieces_than(id) {
-      after.registration(id, visitor) == registration
+        and spared.covers(id, visitor, registration) {
+      after.still_registers(node.id, id, visitor, registration)
     }
   }
 
@@ -186,7 +231,8 @@ pub spec fn hands_over(before: Desk, was: Node, after: Desk, node: Node) -> Bool
 
   keeps_registrations = every id: PieceId, visitor: VisitorId {
     if before.registration(id, visitor) is some(registration) {
-      after.registration(id, visitor) == registration or after.owes(id, registration)
+      after.still_registers(node.id, id, visitor, registration)
+        or after.still_owes(node.id, id, visitor, registration)
     }
   }
 

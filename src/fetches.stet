@@ -27,6 +27,13 @@ pub spec fn Fetches.is_needed_after(self, id: PieceId, visitor: VisitorId, now: 
     and registration.deadline > now
 }
 
+// What a visitor's registration should be after a subscription. It's the same search after a move,
+// so the deadline stays.
+pub spec fn renewed(earlier: Registration?, given: Registration) -> Registration {
+  known = earlier else return given
+  if given.moves > known.moves { Registration { ..given, deadline: known.deadline } } else { known }
+}
+
 pub fn Fetches.open(edit self, take fetch: Fetch) {
   require not @underway.has(fetch.piece.id)
 
@@ -41,6 +48,10 @@ pub fn Fetches.close(edit self, id: PieceId) -> Fetch? { @underway.swap_remove(i
 // followed to their new server, if they've moved since.
 pub fn Fetches.register(edit self, id: PieceId, visitor: VisitorId, registration: Registration) {
   claim @is_registered(id, visitor) == (old @underway).has(id)
+  claim if (old @underway).has(id) {
+    @registration(id, visitor) == renewed((old self).registration(id, visitor), registration)
+  }
+
   claim every piece: PieceId, other: VisitorId {
     if (old self).is_registered(piece, other) { @is_registered(piece, other) }
   }
@@ -55,7 +66,9 @@ pub fn Fetches.register(edit self, id: PieceId, visitor: VisitorId, registration
 
 // Spares a registration from after further moves. Returns the fetch to cancel, if nobody is left.
 pub fn Fetches.unregister(edit self, id: PieceId, visitor: VisitorId, moves: Int) -> Fetch? {
-  claim not @is_registered(id, visitor)
+  spec earlier = (old self).registration(id, visitor)
+  spec is_outdated = earlier is some(known) and known.moves > moves
+  claim @registration(id, visitor) == if is_outdated { earlier } else { none }
   claim every piece: PieceId, other: VisitorId {
     if other != visitor and (old self).is_registered(piece, other) { @is_registered(piece, other) }
   }

@@ -47,14 +47,29 @@ pub fn Scenario.is_down(self, server: ServerId, now: Millis) -> Bool {
 // lost, which itself comes last.
 pub fn Scenario.next_server(self, lost: ServerId, now: Millis) -> ServerId? {
   require lost <= @servers
+  claim (result is none) == every server in 1..=@servers { @is_down(server, now) }
+  claim if result is some(chosen) {
+    chosen <= @servers and not @is_down(chosen, now) and every other in 1..=@servers {
+      is_earlier = if (other > lost) == (chosen > lost) { other < chosen } else { other > lost }
+      if is_earlier { @is_down(other, now) }
+    }
+  }
 
   var down = Set<ServerId>()
-  for outage in @outages {
+  for at, outage in @outages {
+    invariant every server in down { @is_down(server, now) }
+    invariant every earlier in @outages[..at] {
+      if is_during(now, earlier.from, earlier.until) { down.has(earlier.server) }
+    }
+
     if is_during(now, outage.from, outage.until) { down.add(outage.server) }
   }
 
-  for passed in 0..@servers {
-    server = (lost + passed) % @servers + 1
+  for server in lost + 1..=@servers {
+    if not down.has(server) { return server }
+  }
+
+  for server in 1..=lost {
     if not down.has(server) { return server }
   }
 

@@ -4,7 +4,7 @@ part server_terms
 import ./actions { cancels, completes, ends, offers, sends, unsubscribes }
 import ./changes { Changes }
 import ./desk { Desk }
-import ./fetches { Registration }
+import ./fetches { Registration, renewed }
 import ./history { after_changes, arrivals_stay, justifies, latest_change }
 import ./node { Node }
 import ./protocol { Action, Cluster, Input }
@@ -107,16 +107,19 @@ pub fn Server.handle(edit self, now: Millis, input: Input) -> List<Action> {
   }
 
   // Whatever anyone else does, a visitor who's still waiting stays registered and their piece isn't
-  // canceled. A turn may give the call up, and then they're owed its reply.
+  // canceled. A turn may give the call up, and then they're owed its reply. If they move and join
+  // again, their registration follows them, and the server that they lost can't end it.
   claim every query: Query, id: PieceId, visitor: VisitorId, registration: Registration {
     if (old self).registration(query, id, visitor) == registration
         and registration.deadline > now
         and not is_exit_of(input, visitor)
+        and not withdraws(input, visitor, registration)
         and not completes(result, visitor)
         and not is_reply_to(input, query, id) {
       not cancels(result, id)
-        and (@registration(query, id, visitor) == registration
-          or (input is :timer(_, :turn) and @owes(query, id, registration)))
+        and (@still_registers(query, id, visitor, registration)
+          or resubscribes(input, query, id, visitor, registration)
+          or (input is :timer(_, :turn) and @still_owes(query, id, visitor, registration)))
     }
   }
 
@@ -145,12 +148,12 @@ pub fn Server.handle(edit self, now: Millis, input: Input) -> List<Action> {
   }
 
   // If the piece is underway, each new visitor is registered with the server and deadline given.
+  // One who's already registered changes servers only if they've moved since.
   claim if input is :message(query, :subscribe(id, visitors))
       and (old self).is_fetching(query, id) {
     every visitor, registration in visitors {
-      if (old self).registration(query, id, visitor) is none {
-        @registration(query, id, visitor) == registration
-      }
+      @registration(query, id, visitor)
+        == renewed((old self).registration(query, id, visitor), registration)
     }
   }
 

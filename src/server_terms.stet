@@ -31,6 +31,26 @@ spec fn Server.owes(self, query: Query, id: PieceId, registration: Registration)
   @desks.get(query) is some(desk) and desk.owes(id, registration)
 }
 
+spec fn Server.still_registers(
+  self,
+  query: Query,
+  id: PieceId,
+  visitor: VisitorId,
+  earlier: Registration,
+) -> Bool {
+  @desks.get(query) is some(desk) and desk.still_registers(@node.id, id, visitor, earlier)
+}
+
+spec fn Server.still_owes(
+  self,
+  query: Query,
+  id: PieceId,
+  visitor: VisitorId,
+  earlier: Registration,
+) -> Bool {
+  @desks.get(query) is some(desk) and desk.still_owes(@node.id, id, visitor, earlier)
+}
+
 spec fn Server.knows_ended(self, query: Query, id: PieceId) -> Bool {
   @desks.get(query) is some(desk) and desk.knows_ended(id)
 }
@@ -38,10 +58,31 @@ spec fn Server.knows_ended(self, query: Query, id: PieceId) -> Bool {
 // Whether the input says that this visitor has left or run out of time.
 spec fn is_exit_of(input: Input, visitor: VisitorId) -> Bool {
   match input {
-    :leave(_, who) | :timer(_, :deadline(who)) | :message(_, :unsubscribe(_, who, _)) =>
-      who == visitor
+    :leave(_, who) | :timer(_, :deadline(who)) => who == visitor
     else => false
   }
+}
+
+// Whether the input unsubscribes the visitor, and isn't from a server that they had already lost.
+spec fn withdraws(input: Input, visitor: VisitorId, registration: Registration) -> Bool {
+  input is :message(_, :unsubscribe(_, who, moves))
+    and who == visitor
+    and moves >= registration.moves
+}
+
+// Whether the input subscribes the visitor to the piece again, after a further move.
+spec fn resubscribes(
+  input: Input,
+  query: Query,
+  id: PieceId,
+  visitor: VisitorId,
+  earlier: Registration,
+) -> Bool {
+  input is :message(about, :subscribe(piece, visitors))
+    and about == query
+    and piece == id
+    and visitors.get(visitor) is some(given)
+    and given.moves > earlier.moves
 }
 
 // The results that the input brings about a query, to a server on this boot.
