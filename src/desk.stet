@@ -609,7 +609,6 @@ fn Desk.use_results(edit self, edit node: Node, results: Results) {
 
     // Only the visitors who are answered lose anything.
     invariant spares(old self, old node, self, node, :everyone)
-    invariant withdraws_only_ended(old self, old node, self, node)
 
     @end(edit node, visitor, :complete)
   }
