@@ -1,6 +1,6 @@
 #!/bin/sh
-# Runs a large promotion with faults through the built program, with and without keeping, and
-# checks the printed report.
+# Runs a large promotion with faults through the built program, with and without keeping and
+# moves, and checks the printed report.
 set -eu
 
 "$PROGRAM" promotion --visitors 50000 --faults > scenario
@@ -18,6 +18,9 @@ check='
     next_day = substr($NF, 9, 2) + 0
     last_day = substr($NF, length($NF) - 1) + 0
   }
+  /^v[0-9]+: server / { lost++ }
+  match($0, /moved from [0-9, ]+/) { moves += split(substr($0, RSTART, RLENGTH), earlier, ",") }
+  /^moves: / { reported_moves = $NF }
   /^  2027-/ && is_complete { if (substr($1, 9, 2) + 0 != next_day++) fail("a wrong date on line " NR) }
   /, kept$/ { kept++ }
   /^dates from kept results: / { reported_kept = $NF }
@@ -32,12 +35,17 @@ check='
     if (calls != reported_calls) fail("the summary disagrees with the " calls " calls listed")
     if (kept != reported_kept) fail("the summary disagrees with the " kept " kept dates listed")
     if ((kept > 0) != (keep != "0s")) fail(kept + 0 " dates were kept with --keep " keep)
+    if (moves != reported_moves) fail("the summary disagrees with the " moves " moves listed")
+    if ((moves > 0) != (move != "")) fail("there were " moves + 0 " moves with the setting " move)
+    if ((lost > 0) != (move == "")) fail(lost + 0 " visitors were lost with the setting " move)
     if (avoided < 45000) fail("only " avoided " calls were avoided")
   }
 '
 
 for keep in 0s 5s; do
-  "$PROGRAM" run scenario --keep "$keep" > report
-  tail -6 report
-  awk -v keep="$keep" "$check" report
+  for move in '' 'move 100ms'; do
+    { cat scenario; echo "$move"; } | "$PROGRAM" run --keep "$keep" > report
+    tail -7 report
+    awk -v keep="$keep" -v move="$move" "$check" report
+  done
 done
