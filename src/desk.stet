@@ -433,6 +433,9 @@ fn Desk.recover(edit self, edit node: Node, id: PieceId, stranded: [VisitorId]) 
 
   has_ended = @board[id].status is :finished | :canceled
   for visitor in stranded {
+    // The proof doesn't need this, but is much quicker with it.
+    invariant hands_over(old self, old node, self, node)
+
     @searches[visitor].release(id)
     if not has_ended { @searches[visitor].blame_owner(id) }
     @plan(edit node, visitor)
