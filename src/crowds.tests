@@ -1,7 +1,7 @@
 // Random scenarios that are small and busy, so that searches overlap and faults hit them.
 import random
 import ./scenario { Fault, Host, Outage, Scenario, Span, Visit }
-import ./schedules { Change, Dates, Query, Request, VisitorId }
+import ./schedules { Change, Dates, Millis, Query, Request, ServerId, VisitorId }
 import ./simulation
 
 // Every fault and outage is over by this time, apart from servers that never come back.
@@ -203,21 +203,67 @@ pub fn cut_off_and_busy(edit rng: random.Rng) -> Scenario {
   for fault in scenario.faults {
     :server(server) = fault.hosts[0] else panic("each fault is a server's link to the airline")
     for step in 0..30 {
-      (visitor, arrives) = (scenario.visits.size, step * spacing)
-      request = Request {
-        visitor: VisitorId(visitor),
-        query: Query.new("A-B", []),
-        dates: Dates { first: 0, last: 11 },
-        fresh_since: arrives,
-        deadline: arrives + 4 * spacing,
-      }
-
-      scenario.visits.push(Visit { name: "v{visitor}", server, arrives, leaves: none, request })
+      scenario.visits.push(busy_visit(scenario, server, step * spacing, wait: 4 * spacing))
     }
   }
 
   scenario
 }
+
+// The scenario's next visitor, who needs a new call for all the dates that anyone asks for.
+fn busy_visit(scenario: Scenario, server: ServerId, arrives: Millis, wait: Millis) -> Visit {
+  visitor = scenario.visits.size
+  request = Request {
+    visitor: VisitorId(visitor),
+    query: Query.new("A-B", []),
+    dates: Dates { first: 0, last: 11 },
+    fresh_since: arrives,
+    deadline: arrives + wait,
+  }
+
+  Visit { name: "v{visitor}", server, arrives, leaves: none, request }
+}
+
+// One server is healthy, and its visitors are patient. Each of the others is busy, and keeps losing
+// its pieces in one way or another.
+pub fn troubled(edit rng: random.Rng) -> Scenario {
+  var scenario = patient(edit rng)
+  scenario.servers = max(scenario.servers, 2)
+  cluster = simulation.cluster_of(scenario)
+  round = cluster.servers * (cluster.max_delay + 1)
+  healthy = scenario.visits[0].server
+  common = Trouble.all[rng.below(Trouble.all.size)]
+  for server in 1..=scenario.servers {
+    if server == healthy { continue }
+    trouble = if rng.chance(0.75) { common } else { Trouble.all[rng.below(Trouble.all.size)] }
+    link: List<Host> = [:server(server), :server(healthy)]
+    match trouble {
+      :slow_link => scenario.faults.push(Fault { hosts: link, lag: rng.below(3000) })
+      :lossy_link => scenario.faults.push(Fault { hosts: link, loss: 70 })
+      :cut_off => scenario.faults.push(Fault { hosts: [:server(server), :airline], loss: 100 })
+      :restarts | :leavers => {}
+    }
+
+    spacing = round + if trouble is :leavers { 0 } else { rng.below(cluster.call_timeout()) }
+    start = rng.below(scenario.visits[0].arrives + 1)
+    for step in 0..20 {
+      arrives = start + step * spacing
+      var visit = busy_visit(scenario, server, arrives, wait: 4 * spacing)
+      if trouble is :leavers {
+        visit.leaves = cluster.next_turn(server, arrives) + 1 + rng.below(2 * cluster.max_delay + 1)
+      } else if trouble is :restarts {
+        until = arrives + spacing
+        scenario.outages.push(Outage { server, is_crash: rng.chance(0.5), from: until - 1, until })
+      }
+
+      scenario.visits.push(visit)
+    }
+  }
+
+  scenario
+}
+
+type Trouble = slow_link | lossy_link | cut_off | restarts | leavers
 
 // Nothing fails, but some deadlines fall just when the visitor's server would have made a call, had
 // a reply or answered them.

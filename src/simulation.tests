@@ -1148,3 +1148,52 @@ test "if my server can reach the airline, those that can't don't keep me waiting
     }
   })
 }
+
+fn Scenario.can_reach_airline(self, server: ServerId) -> Bool {
+  not @faults.any(
+    fault => (fault.loss > 0 or fault.lag > 0)
+      and fault.hosts.all(host => host == :airline or host == :server(server))
+  )
+}
+
+// The longest wait on another server's piece that's then lost. It's answered or given up, the last
+// news of it arrives, nothing more comes, and a pulse and then a turn find that out.
+fn Scenario.longest_loss(self) -> Millis {
+  delay = @delay.longest
+  lag = @faults.map(fault => fault.lag).max() else 0
+  @longest_call() + @round() + lag + delay + max(3 * 250 + delay, 2 * delay) + 250 + @round()
+}
+
+// Plays a scenario, and also returns the other servers' pieces that each visitor was seen to
+// subscribe to, by how often they had moved.
+fn run_with_subscriptions(scenario: Scenario) -> (Run, Map<(VisitorId, Int), Set<PieceId>>) {
+  var world = World(scenario), subscribed = Map<(VisitorId, Int), Set<PieceId>>()
+  while world.queue.peek() is some(next) {
+    if next.event is :deliver(_, :message(_, :subscribe(id, visitors))) {
+      for visitor, given in visitors {
+        subscribed.get_or_insert((visitor, given.moves), Set()).add(id)
+      }
+    }
+
+    _ = world.step()
+  }
+
+  (world.finish(), subscribed)
+}
+
+test "if my server can reach the airline, I wait on two of the others' pieces at most" (seed: u32) {
+  set_time_limit(120s)
+  for_scenarios(seed, each(crowds.troubled, crowds.moving), scenario => {
+    (played, subscribed) = run_with_subscriptions(scenario)
+    limit = scenario.round() + 2 * scenario.longest_loss() + scenario.longest_call()
+    for at, answer in played.answers {
+      visit = scenario.last_arrival(answer)
+      if not scenario.can_reach_airline(visit.server) { continue }
+      expect (scenario.lost_on_the_way(answer) else answer.at) - visit.arrives <= limit
+
+      // A subscription doesn't say which dates it's for, so this is exact only for a single date.
+      pieces = subscribed.get((answer.visitor, played.paths[at].size - 1)) else continue
+      expect pieces.size <= 2 * (visit.request.dates.last - visit.request.dates.first + 1)
+    }
+  })
+}
