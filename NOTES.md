@@ -1,7 +1,7 @@
 # Notes
 
 ## Open questions about the spec
-- Should a visitor who moves forget a change that an earlier server knew of when they arrived? The new server acts "as for any arrival", but if it missed the change, that would break rule 12. So the search keeps the stricter freshness, which can cost a call.
+None.
 
 ## Rules that must always hold
 1. A complete answer has every date that I asked for, exactly once, and no other.
@@ -9,7 +9,7 @@
 3. Someone else leaving never cancels a piece that I'm registered for.
 4. If the server that's fetching my dates quits or crashes, a waiting server takes over, and I still get my answer if there's time.
 5. My search ends exactly once, and by my deadline.
-6. While the network and the servers are healthy, nobody asks the airline for a date that a suitable piece is already fetching.
+6. While the network and the servers are healthy, no server asks the airline for a date that a suitable piece is already fetching, unless one of its searches has lost two pieces for that date (rule 15).
 7. The same scenario always gives the same report, and its count of calls is the number that the servers really made.
 8. If a call that I registered for is answered, its server stays up and our link is healthy, I get its dates one network delay later at most, unless my search has ended.
 9. Late results never give me a date twice, or one that's older than I allowed.
@@ -18,8 +18,10 @@
 12. If my server knew of a change when I arrived, I get nothing for that route from a call that started before the change, wherever I move afterwards.
 13. With `move`, my search never ends as `server quit` or `server crashed`, and it ends as `server down` only if no server is up.
 14. Without `move`, nobody is moved, and the report says nothing of moves.
+15. If my server stays up and its link to the airline is healthy, I wait on two lost pieces at most for any date before it fetches that date itself, whatever happens elsewhere.
+16. If my server is cut off from the airline, other servers' calls can still answer me.
 
-A visitor brings no dates or subscriptions to a new server. So after a move, rules 3, 8 and 10 are about the server that they're on, and what they registered for from there.
+A visitor brings no dates or subscriptions to a new server. So after a move, rules 3, 8, 10 and 15 are about the server that they're on, and what they registered for from there.
 
 ## Other rules
 - A call is one piece: a route, its filters and a set of dates, which may have gaps. The report also counts the dates that were fetched.
@@ -28,9 +30,10 @@ A visitor brings no dates or subscriptions to a new server. So after a move, rul
 - A visitor is registered from when the piece's owner hears of them, until they leave, get their answer, pass their deadline or are withdrawn by a server that they've lost. A subscription that's still on the network doesn't stop a cancellation, and that visitor's dates are fetched again.
 - A visitor has one registration for a piece. A subscription from after a move replaces an earlier one, and no message from before that move undoes it.
 - A visitor can register for a call that was just given up. If their subscription reaches the calling server before the reply, they get the reply too.
-- A stream of visitors who each leave within two network delays of their call can keep another from ever registering, so that they time out on a healthy network.
+- A loss is counted on the turn that finds the piece lost, and just for the dates that were waiting on it. Losing a piece of my own server's before a second loss neither counts nor starts the count again.
+- After a second loss, a piece that was given up or fell silent is taken over whole, with its visitors, even if another server has already taken it over. After a cancellation, or results that didn't come, the call is for just the missing dates.
 - A search waits up to a round for its server's turn, and meanwhile joins no piece that's announced. With 1,000 servers and the default delay, a lone search can time out before its turn.
-- A search avoids servers that have let it down, as it can't tell a cut link from a slow airline. That costs calls: about 70% more in the default promotion, if every reply is 6s late.
+- A search avoids servers that have let it down, as it can't tell a cut link from a slow airline. That costs calls. It goes on avoiding them when its count of losses starts again.
 - An owner whose own visitor leaves finishes the call for the others.
 - A call that was given up is never canceled. Its server isn't told who leaves after that, so a late reply may go to a server whose registered visitors have gone.
 - "Without sharing" replays the same searches and faults, with each search calling at once for all of its dates and again when the reply is overdue. Its visitors move in the same way, and call at once from the new server. It keeps nothing and ignores changes, and its random losses are drawn separately.

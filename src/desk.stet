@@ -4,8 +4,9 @@
 // for the server's turn to start a piece for the remainder. The owner of a piece announces it,
 // calls the airline and sends the results to its subscribers. If the owner gives up or falls
 // silent, the first waiting server to have a turn takes the piece over, along with its registered
-// visitors. An owner that gave up still passes on the reply, if one comes. A reply that's young
-// enough to keep goes to every server.
+// visitors. A search that has lost two of other servers' pieces for a date joins no third, so its
+// own server calls. An owner that gave up still passes on the reply, if one comes. A reply that's
+// young enough to keep goes to every server.
 part desk_terms
 
 import ./actions { cancels, cancels_nothing, completes, ends, unsubscribes }
@@ -76,7 +77,7 @@ pub fn Desk.arrive(edit self, edit node: Node, request: Request) {
 
   claim takes_kept(old self, self, node.now, node.cluster.keep, request, node.outbox)
 
-  var search = Search.new(request)
+  var search = Search.new(request, node.id)
   search.take_kept(@shelf, node.now, node.cluster.keep)
   if search.complete_answer() is some(entries) {
     node.answer(Answer { visitor: request.visitor, outcome: :complete, at: node.now, entries })

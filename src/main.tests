@@ -895,3 +895,70 @@ test "a stream of quick leavers doesn't keep my server from calling" with scenar
     """
   expect_report(scenario, report)
 }
+
+test "a first loss on each of two dates is still taken over by one server" with scenarios {
+  scenario = """
+    delay 10ms
+    search v1 server=1 at=0s route=LHR-JFK dates=2027-03-01
+    search v2 server=1 at=0s route=LHR-JFK dates=2027-03-02
+    search bob server=2 at=100ms route=LHR-JFK dates=2027-03-01..2027-03-02
+    search ann server=3 at=100ms route=LHR-JFK dates=2027-03-01..2027-03-02
+    quit server=1 at=990ms
+    """
+  report = """
+    v1: server quit at 0.990s, server 1, LHR-JFK 2027-03-01
+    v2: server quit at 0.990s, server 1, LHR-JFK 2027-03-02
+    bob: complete at 3.021s, server 2, LHR-JFK 2027-03-01..2027-03-02
+      2027-03-01  1 flight  from $513  call 3, as of 1.011s
+      2027-03-02  1 flight  from $488  call 4, as of 1.011s
+    ann: complete at 3.031s, server 3, LHR-JFK 2027-03-01..2027-03-02
+      2027-03-01  1 flight  from $513  call 3, as of 1.011s
+      2027-03-02  1 flight  from $488  call 4, as of 1.011s
+
+    call 1: server 1 at 0.000s, LHR-JFK 2027-03-01, unanswered
+    call 2: server 1 at 0.000s, LHR-JFK 2027-03-02, unanswered
+    call 3: server 2 at 1.001s, LHR-JFK 2027-03-01, replaces call 1, answered at 3.021s
+    call 4: server 2 at 1.001s, LHR-JFK 2027-03-02, replaces call 2, answered at 3.021s
+
+    searches: 4, 2 complete, 2 server quit (2 complete without sharing)
+    calls: 4 (4 without sharing), 0 avoided
+    dates fetched: 4 (6 without sharing), 2 avoided
+    waits: median 2.921s, 95% 2.931s, longest 2.931s
+    waits without sharing: median 2.020s, 95% 2.020s, longest 2.020s
+    """
+  expect_report(scenario, report)
+}
+
+test "if my own server's piece is lost too, I can join another's again" with scenarios {
+  scenario = """
+    servers 4
+    delay 10ms
+    fault hosts=4,airline loss=100%
+    search ann server=4 at=100ms route=LHR-JFK dates=2027-03-01
+    search v1 server=1 at=0s route=LHR-JFK dates=2027-03-01
+    search v2 server=2 at=100ms route=LHR-JFK dates=2027-03-01
+    search cat server=3 at=2.5s route=LHR-JFK dates=2027-03-01 fresh=0s
+    quit server=1 at=1s
+    quit server=2 at=2s
+    """
+  report = """
+    ann: complete at 4.560s, server 4, LHR-JFK 2027-03-01
+      2027-03-01  1 flight  from $519  call 4, as of 2.540s
+    v1: server quit at 1.000s, server 1, LHR-JFK 2027-03-01
+    v2: server quit at 2.000s, server 2, LHR-JFK 2027-03-01
+    cat: complete at 4.550s, server 3, LHR-JFK 2027-03-01
+      2027-03-01  1 flight  from $519  call 4, as of 2.540s
+
+    call 1: server 1 at 0.000s, LHR-JFK 2027-03-01, unanswered
+    call 2: server 2 at 1.023s, LHR-JFK 2027-03-01, replaces call 1, unanswered
+    call 3: server 4 at 2.013s, LHR-JFK 2027-03-01, replaces call 2, unanswered
+    call 4: server 3 at 2.530s, LHR-JFK 2027-03-01, answered at 4.550s
+
+    searches: 4, 2 complete, 2 server quit (1 complete without sharing)
+    calls: 4 (8 without sharing), 4 avoided
+    dates fetched: 4 (8 without sharing), 4 avoided
+    waits: median 2.050s, 95% 4.460s, longest 4.460s
+    waits without sharing: median 2.020s, 95% 2.020s, longest 2.020s
+    """
+  expect_report(scenario, report)
+}

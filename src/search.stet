@@ -11,12 +11,17 @@ pub data Entry {
 
 pub type Slot = unplanned | awaiting(PieceId) | filled(Entry)
 
+// Once a search has lost this many of other servers' pieces for a date, its own server fetches it.
+const max_losses = 2
+
 // There's one slot for each requested date, so pieces that overlap or arrive twice can't repeat
 // one.
 pub type Search {
   pub readonly request: Request,
+  pub readonly server: ServerId,  // A visitor who moves begins a new search on their next one.
   pub readonly slots: List<Slot>,
   pub readonly joined: Set<PieceId> = Set(),  // The pieces whose owners should hear when it ends.
+  losses: Map<Day, Int> = Map(),  // How many of other servers' pieces each date has lost.
   let_down_by: Set<ServerId> = Set(),
   last_lost: PieceId? = none,
 }
@@ -25,12 +30,12 @@ pub type Search {
     if slot is :filled(entry) { entry.schedule.day == @request.dates.first + at }
   }
 
-pub fn Search.new(take request: Request) -> Search {
+pub fn Search.new(take request: Request, server: ServerId) -> Search {
   claim result.request == old request
   claim every slot in result.slots { slot is :unplanned }
 
   day_count = request.dates.last - request.dates.first + 1
-  Search { request, slots: List.filled(day_count, Slot.unplanned) }
+  Search { request, server, slots: List.filled(day_count, Slot.unplanned) }
 }
 
 fn may_use(request: Request, piece: Piece) -> Bool {
@@ -77,14 +82,22 @@ pub fn Search.take_kept(edit self, shelf: Shelf, now: Millis, keep: Millis) {
   }
 }
 
-// Waits on the piece for each unplanned date that it has. Returns whether there were any.
+fn Search.losses_on(self, day: Day) -> Int { @losses.get(day) else 0 }
+
+fn Search.may_wait_on(self, owner: ServerId, day: Day) -> Bool {
+  owner == @server or @losses_on(day) < max_losses
+}
+
+// Waits on the piece for each unplanned date that it has, apart from those that are left to the
+// search's own server. Returns whether there were any.
 pub fn Search.join(edit self, piece: Piece) -> Bool {
   claim @request == old @request
   claim if result { suits(piece, @request) } else { @slots == old @slots }
   claim every at, before in old @slots {
     if before is :unplanned
         and suits(piece, @request)
-        and piece.days.has(@request.dates.first + at) {
+        and piece.days.has(@request.dates.first + at)
+        and (piece.id.owner == @server or @losses_on(@request.dates.first + at) < 2) {
       result and @slots[at] == :awaiting(piece.id)
     } else {
       @slots[at] == before
@@ -94,7 +107,8 @@ pub fn Search.join(edit self, piece: Piece) -> Bool {
   if not may_use(@request, piece) { return false }
   var has_joined = false
   for at in 0..@slots.size {
-    if @slots[at] is :unplanned and piece.days.has(@request.dates.first + at) {
+    day = @request.dates.first + at
+    if @slots[at] is :unplanned and piece.days.has(day) and @may_wait_on(piece.id.owner, day) {
       @slots[at] = :awaiting(piece.id)
       has_joined = true
     }
@@ -104,7 +118,7 @@ pub fn Search.join(edit self, piece: Piece) -> Bool {
   has_joined
 }
 
-// Stops waiting on a piece that won't be delivered.
+// Stops waiting on a piece that won't be delivered, and counts the loss for each of those dates.
 pub fn Search.release(edit self, piece: PieceId) {
   claim @request == old @request
   claim every at, before in old @slots {
@@ -112,7 +126,15 @@ pub fn Search.release(edit self, piece: PieceId) {
   }
 
   for at in 0..@slots.size {
-    if @slots[at] == :awaiting(piece) { @slots[at] = :unplanned }
+    if @slots[at] != :awaiting(piece) { continue }
+    @slots[at] = :unplanned
+    day = @request.dates.first + at
+    if piece.owner != @server {
+      @losses.increment(day)
+    } else if @losses_on(day) == max_losses {
+      // It may be this server that can't reach the airline, so the others get another chance.
+      @losses.swap_remove(day)
+    }
   }
 }
 

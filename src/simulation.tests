@@ -116,6 +116,33 @@ test "a visitor isn't passed from one unanswered piece to the next" {
   expect (played.answers[10].outcome, played.answers[10].at) == (:complete, 4077)
 }
 
+// I lose the first server's calls from 0 and 33ms, and have heard of its next by my turn at 77ms.
+fn play_two_losses(more: Str) -> Run {
+  play([
+    search("me", 2, "12ms", 1, 1),
+    search("a", 1, "0s", 1, 1, "leave=15ms"),
+    search("b", 1, "20ms", 1, 1, "leave=50ms"),
+    search("c", 1, "60ms", 1, 1, "fresh=0s"),
+    more,
+  ])
+}
+
+test "after two losses my server calls, unless it's already fetching a suitable piece" {
+  (more, owners, at) = each(
+    ("", [1, 1, 1, 2][..], 2097),
+    (search("d", 2, "40ms", 1, 1, "fresh=0s"), [1, 1, 2, 1][..], 2064),
+  )
+  played = play_two_losses(more)
+  expect played.owners() == owners
+  expect played.answers[0].at == at
+}
+
+test "after two losses I still take another server's results, and join again if I move" {
+  played = play_two_losses(each("keep 1m", "move 0s\nquit server=2 at=100ms"))
+  expect played.owners() == [1, 1, 1, 2]
+  expect (played.answers[0].at, Int(played.answers[0].entries[0].source.owner)) == (2096, 1)
+}
+
 test "servers that can't reach each other both fetch" {
   played = play([
     search("a", 1, "0s", 1, 3),
@@ -874,6 +901,37 @@ fn Scenario.has_change_between(self, started: Millis, visit: Visit) -> Bool {
   )
 }
 
+// Whether the visitor, on a healthy network, could have waited on this call in vain.
+fn Scenario.could_lose(self, visit: Visit, call: Call) -> Bool {
+  delay = @delay.longest
+  call.piece.query == visit.request.query
+    and call.piece.started >= visit.request.fresh_since
+    and match call.fate {
+      :unanswered => true
+      :canceled(at) => visit.arrives <= at + delay
+      :answered(at) => @outages.any(
+        outage => outage.server == call.piece.id.owner and at <= outage.from <= at + 2 * delay
+      )
+    }
+}
+
+// Whether a visitor on the piece's server could have lost two of the others' pieces for one of its
+// dates. That's the one excuse for calling although another server is.
+fn Run.follows_two_losses(self, scenario: Scenario, piece: Piece) -> Bool {
+  others = @calls.values()
+    .filter(call => call.piece.id.owner != piece.id.owner and call.piece.started < piece.started)
+  scenario.visits.any(
+    visit => visit.request.query == piece.query
+      and piece.started <= @answers[Int(visit.request.visitor)].at
+      and scenario.stays(visit, piece.started).last()?.server == piece.id.owner
+      and piece.days.any(
+        day => visit.request.dates.first <= day <= visit.request.dates.last
+          and others.count(call => call.piece.days.has(day) and scenario.could_lose(visit, call))
+            >= 2
+      )
+  )
+}
+
 test "when all is well, a date is fetched twice at once only for a fresher answer" (seed: u32) {
   for_scenarios(seed, each(crowds.patient, crowds.distant), scenario => {
     played = run(scenario)
@@ -885,6 +943,8 @@ test "when all is well, a date is fetched twice at once only for a fresher answe
       :answered(ended) = earlier.fate else continue
       for later in calls[position + 1..] {
         if later.piece.query != earlier.piece.query or later.piece.started >= ended { continue }
+        is_elsewhere = later.piece.id.owner != earlier.piece.id.owner
+        if is_elsewhere and played.follows_two_losses(scenario, later.piece) { continue }
         for day in later.piece.days.filter(each_day => earlier.piece.days.has(each_day)) {
           expect scenario.visits.any(
             visit => visit.server == later.piece.id.owner
@@ -1078,8 +1138,8 @@ test "after a crash or a quit, my dates are called for within one more round" (s
   })
 }
 
-// A second server calls again only if the first heir's call ended before it could join, since
-// a takeover doesn't look at kept results.
+// A second server calls again only after two losses, or if the first heir's call ended before it
+// could join, since a takeover doesn't look at kept results.
 test "only a lost piece is taken over, and by one server at a time" (seed: u32) {
   for_scenarios(seed, each(crowds.one_outage, crowds.one_outage_and_moves), scenario => {
     played = run(scenario)
@@ -1091,7 +1151,9 @@ test "only a lost piece is taken over, and by one server at a time" (seed: u32) 
       expect id.owner == outage.server and lost.fate is :unanswered
       expect lost.piece.started < outage.from <= call.piece.started
       expect call.piece.days == lost.piece.days
-      if heir_ended.get(id) is some(ended) { expect ended <= call.piece.started }
+      if heir_ended.get(id) is some(ended) {
+        expect ended <= call.piece.started or played.follows_two_losses(scenario, call.piece)
+      }
 
       heir_ended[id] = match call.fate {
         :answered(at) | :canceled(at) => at
@@ -1101,14 +1163,21 @@ test "only a lost piece is taken over, and by one server at a time" (seed: u32) 
   })
 }
 
-test "crashes and quits cost at most one call for each call that they cut off" (seed: u32) {
+test "until a second loss, each call that an outage cuts off costs at most one more" (seed: u32) {
   for_scenarios(seed, crowds.stopping_midway, scenario => {
     played = run(scenario)
     cut_off = played.calls.count(
       (id, call) => call.fate is not :answered(_)
         and scenario.outages.any(outage => outage.server == id.owner)
     )
-    expect played.calls.size <= run(Scenario { ..scenario, outages: [] }).calls.size + cut_off
+    var taken_over = Set<PieceId>(), excused = 0
+    for _, call in played.calls {
+      is_first_heir = taken_over.add(call.piece.replaces else continue)
+      if not is_first_heir and played.follows_two_losses(scenario, call.piece) { excused += 1 }
+    }
+
+    without_outages = run(Scenario { ..scenario, outages: [] }).calls.size
+    expect played.calls.size <= without_outages + cut_off + excused
     for at, answer in played.answers {
       expect answer.outcome is :complete or scenario.is_down(scenario.visits[at].server, answer.at)
     }
