@@ -962,3 +962,65 @@ test "if my own server's piece is lost too, I can join another's again" with sce
     """
   expect_report(scenario, report)
 }
+
+test "a server that restarts after a change doesn't give the old fare" with scenarios {
+  scenario = """
+    delay 10ms
+    search v1 server=1 at=0s route=LHR-JFK dates=2027-03-01
+    change route=LHR-JFK at=500ms
+    crash server=2 at=600ms back=700ms
+    search ann server=2 at=1s route=LHR-JFK dates=2027-03-01
+    """
+  report = """
+    v1: complete at 2.020s, server 1, LHR-JFK 2027-03-01
+      2027-03-01  1 flight  from $545  call 1, as of 0.010s
+    ann: complete at 3.021s, server 2, LHR-JFK 2027-03-01
+      2027-03-01  1 flight  from $513  call 2, as of 1.011s
+
+    call 1: server 1 at 0.000s, LHR-JFK 2027-03-01, answered at 2.020s
+    call 2: server 2 at 1.001s, LHR-JFK 2027-03-01, answered at 3.021s
+
+    searches: 2, 2 complete (2 complete without sharing)
+    calls: 2 (2 without sharing), 0 avoided
+    dates fetched: 2 (2 without sharing), 0 avoided
+    waits: median 2.020s, 95% 2.021s, longest 2.021s
+    waits without sharing: median 2.020s, 95% 2.020s, longest 2.020s
+    """
+  expect_report(scenario, report)
+}
+
+test "a server that was down for a change hears of it one delay after it's back" with scenarios {
+  scenario = """
+    delay 10ms
+    crash server=2 at=100ms back=750ms
+    change route=LHR-JFK at=500ms
+    search ann server=1 at=0s route=LHR-JFK dates=2027-03-01
+    search amy server=1 at=0s route=LHR-SFO dates=2027-03-01
+    search bob server=2 at=760ms route=LHR-JFK dates=2027-03-01
+    search cat server=2 at=761ms route=LHR-JFK dates=2027-03-01
+    search dev server=2 at=1s route=LHR-SFO dates=2027-03-01
+    """
+  report = """
+    ann: complete at 2.020s, server 1, LHR-JFK 2027-03-01
+      2027-03-01  1 flight  from $545  call 1, as of 0.010s
+    amy: complete at 2.020s, server 1, LHR-SFO 2027-03-01
+      2027-03-01  4 flights from $399  call 2, as of 0.010s
+    bob: complete at 2.030s, server 2, LHR-JFK 2027-03-01
+      2027-03-01  1 flight  from $545  call 1, as of 0.010s
+    cat: complete at 2.790s, server 2, LHR-JFK 2027-03-01
+      2027-03-01  1 flight  from $545  call 3, as of 0.780s
+    dev: complete at 2.030s, server 2, LHR-SFO 2027-03-01
+      2027-03-01  4 flights from $399  call 2, as of 0.010s
+
+    call 1: server 1 at 0.000s, LHR-JFK 2027-03-01, answered at 2.020s
+    call 2: server 1 at 0.000s, LHR-SFO 2027-03-01, answered at 2.020s
+    call 3: server 2 at 0.770s, LHR-JFK 2027-03-01, answered at 2.790s
+
+    searches: 5, 5 complete (5 complete without sharing)
+    calls: 3 (5 without sharing), 2 avoided
+    dates fetched: 3 (5 without sharing), 2 avoided
+    waits: median 2.020s, 95% 2.029s, longest 2.029s
+    waits without sharing: median 2.020s, 95% 2.020s, longest 2.020s
+    """
+  expect_report(scenario, report)
+}

@@ -427,15 +427,19 @@ test "the latest change counts, even if an earlier one is heard after it" {
   expect played.owners() == [1, 2]
 }
 
-test "a server that misses a change, or restarts after it, goes by freshness alone" {
+test "a server goes by freshness alone only if the network keeps a change from it" {
   (line, is_kept) = each(
     ("", false),
     ("fault hosts=2,airline until=1001ms loss=100%", true),
     ("fault hosts=2,airline until=1001ms lag=1990ms", true),
     ("fault hosts=2,airline until=1001ms lag=1989ms", false),
-    ("crash server=2 at=1005ms back=1011ms", true),
-    ("crash server=2 at=1011ms back=1100ms", true),
+    ("crash server=2 at=1005ms back=1011ms", false),
+    ("crash server=2 at=1011ms back=1100ms", false),
     ("crash server=2 at=900ms back=1010ms", false),
+    ("quit server=2 at=900ms back=1s", false),
+    ("quit server=2 at=1100ms back=1200ms\nfault from=1200ms until=1201ms loss=100%", true),
+    ("quit server=2 at=1100ms back=1200ms\nfault from=1200ms until=1201ms lag=1790ms", true),
+    ("quit server=2 at=1100ms back=1200ms\nfault from=1200ms until=1201ms lag=1789ms", false),
   )
   played = play([
     "keep 1m",
