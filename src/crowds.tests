@@ -142,6 +142,24 @@ pub fn moving(edit rng: random.Rng) -> Scenario {
   scenario
 }
 
+// The network is healthy, but servers restart soon after a change and just before a visitor
+// arrives, who may move.
+pub fn restarting(edit rng: random.Rng) -> Scenario {
+  var scenario = impatient(edit rng)
+  if rng.chance(0.5) { scenario.move_time = pick(edit rng, [0, 100]) }
+  delay = scenario.delay.longest
+  for _ in 0..1 + rng.below(6) {
+    visit = scenario.visits[rng.below(scenario.visits.size)]
+    until = max(1, visit.arrives - pick(edit rng, [delay, delay + 1, rng.below(1000)]))
+    from = pick(edit rng, [until - 1, rng.below(until)])
+    scenario.outages.push(Outage { server: visit.server, is_crash: rng.chance(0.5), from, until })
+    at = max(0, until - pick(edit rng, [0, 1, rng.below(500)]))
+    scenario.changes.push(Change { route: visit.request.query.route, at })
+  }
+
+  scenario
+}
+
 // Everyone is patient and the network is healthy, but one server stops while it has a call out.
 pub fn one_outage(edit rng: random.Rng) -> Scenario {
   var scenario = if rng.chance(0.25) { distant(edit rng) } else { patient(edit rng) }
