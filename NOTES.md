@@ -20,6 +20,7 @@ None.
 14. Without `move`, nobody is moved, and the report says nothing of moves.
 15. If my server stays up and its link to the airline is healthy, I wait on two lost pieces at most for any date before it fetches that date itself, whatever happens elsewhere.
 16. If my server is cut off from the airline, other servers' calls can still answer me.
+17. On a healthy network, if I arrive over a network delay after both a change and my server's last restart, nothing that I get for that route comes from a call before the change.
 
 A visitor brings no dates or subscriptions to a new server. So after a move, rules 3, 8, 10 and 15 are about the server that they're on, and what they registered for from there.
 
@@ -43,7 +44,8 @@ A visitor brings no dates or subscriptions to a new server. So after a move, rul
 - A server keeps any results that reach it young enough, including those that it's sent for a subscription. It never asks for kept results, and has none after a restart.
 - Of the kept results for a date, the call that started last wins. On a tie, the first to come stays.
 - An arriving search takes every kept date that's fresh enough, even if a newer call is underway, and a date once taken stays until the visitor loses that server. For its other dates it can't join a piece that its server knows has finished. A takeover still calls for the whole piece.
-- A change is one message from the airline to each server. Once a server has heard, calls for that route that started before the change's `at` are too old for the searches that arrive there afterwards, whatever their filters and dates. The latest `at` counts, and a restart forgets it.
+- A change is one message from the airline to each server. Once a server has heard, calls for that route that started before the change's `at` are too old for the searches that arrive there afterwards, whatever their filters and dates. The latest `at` counts.
+- A restarted server takes visitors at once, without waiting to hear of earlier changes. They're sent in the order that their routes first changed, and only when the last of its overlapping outages ends.
 - A search that arrives in the same millisecond as the news of a change came before it.
 - Kept results and changes travel on the same network as everything else, so sending them shifts the random delays and losses of later messages.
 - Only a date that was taken on arrival at the last server is reported as kept, and only if its line is shown: a visitor who leaves has no lines.

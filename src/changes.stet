@@ -1,4 +1,4 @@
-// What a server has heard of changes to fares.
+// The latest changes to fares that a server, or the airline, knows of.
 import ./schedules { Change, Millis, Request }
 
 pub type Changes { pub readonly latest: Map<Text, Millis> }  // By route.

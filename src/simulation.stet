@@ -1,6 +1,7 @@
 // Runs the servers, the airline and the network on one simulated clock, until nothing is left to
 // do.
 import ./airline
+import ./changes { Changes }
 import ./network { Network }
 import ./protocol { Action, Answer, Cluster, Input, Outcome }
 import ./scenario { Outage, Scenario }
@@ -58,6 +59,7 @@ type World {
   paths: List<List<ServerId>>,
   fresh_since: List<Millis>,  // For each visitor, with the changes that their servers knew of.
   calls: Map<PieceId, Call> = Map(),
+  changes_at_airline: Changes,
   received_by_airline: Set<PieceId> = Set(),
   canceled_at_airline: Set<PieceId> = Set(),
   queue: Heap<Scheduled> = Heap(),
@@ -90,6 +92,7 @@ fn World.new(scenario: Scenario) -> World {
     answers: List.filled(scenario.visits.size, none),
     paths: scenario.visits.map(visit => [visit.server]),
     fresh_since: scenario.visits.map(visit => visit.request.fresh_since),
+    changes_at_airline: Changes.new(),
   }
 
   for outage in scenario.outages {
@@ -139,8 +142,9 @@ fn World.step(edit self) -> Bool {
     :call_ends(results) => if not @canceled_at_airline.has(results.piece.id) {
       @send_from_airline(results.piece.id.owner, :reply(results))
     }
-    :fares_change(change) => for id in 1..=@scenario.servers {
-      @send_from_airline(id, :change(change))
+    :fares_change(change) => {
+      @changes_at_airline.hear(change)
+      for id in 1..=@scenario.servers { @send_from_airline(id, :change(change)) }
     }
   }
 
@@ -168,6 +172,11 @@ fn World.restart(edit self, id: ServerId) {
   if machine.server is not none or @scenario.is_down(id, @now) { return }
   machine.boot += 1
   machine.server = Server(id, machine.boot, cluster_of(@scenario))
+
+  // It has forgotten the changes that it heard, and missed those that came while it was down.
+  for route, at in copy @changes_at_airline.latest {
+    @send_from_airline(id, :change(Change { route, at }))
+  }
 }
 
 fn World.arrive(edit self, visitor: VisitorId) {
