@@ -228,6 +228,32 @@ pub fn cut_off_and_busy(edit rng: random.Rng) -> Scenario {
   scenario
 }
 
+// Only the last server can reach the airline. It has no visitors until the others have lost several
+// pieces, and from then on keeps calling for all of their dates.
+pub fn cut_off_until_helped(edit rng: random.Rng) -> Scenario {
+  var scenario = patient(edit rng)
+  for server in 1..=scenario.servers {
+    scenario.faults.push(Fault { hosts: [:server(server), :airline], loss: 100 })
+  }
+
+  scenario.servers += 1
+  round = scenario.servers * (scenario.delay.longest + 1)
+  call_time = max(1000, 4 * round)
+  scenario.call_time = Span { shortest: call_time, longest: call_time }
+  helped_from = 6000 + rng.below(4 * call_time)
+  for edit visit in scenario.visits {
+    visit.request.query = Query.new("A-B", [])
+    visit.request.deadline = helped_from + 15 * call_time
+  }
+
+  for step in 0..30 {
+    arrives = helped_from + step * call_time / 2
+    scenario.visits.push(busy_visit(scenario, scenario.servers, arrives, wait: 2 * call_time))
+  }
+
+  scenario
+}
+
 // The scenario's next visitor, who needs a new call for all the dates that anyone asks for.
 fn busy_visit(scenario: Scenario, server: ServerId, arrives: Millis, wait: Millis) -> Visit {
   visitor = scenario.visits.size

@@ -1320,3 +1320,12 @@ test "if my server can reach the airline, I wait on two of the others' pieces at
     }
   })
 }
+
+test "if my server can't reach the airline, another's calls still answer me" (seed: u32) {
+  set_time_limit(120s)
+  for_scenarios(seed, crowds.cut_off_until_helped, scenario => {
+    for at, answer in run(scenario).answers {
+      expect scenario.can_reach_airline(scenario.visits[at].server) or answer.outcome is :complete
+    }
+  })
+}
