@@ -293,6 +293,17 @@ test "a server is down until the last of its outages ends" {
   expect played.outcomes() == [:server_down, :server_down, :complete]
 }
 
+test "a server that was down as a piece finished takes it over, if an older notice comes later" {
+  played = play([
+    search("a", 1, "0s", 1, 3),
+    search("b", 2, "3100ms", 1, 1),
+    "fault hosts=1,2 from=2s until=2001ms lag=1s",
+    "crash server=2 at=2025ms back=2100ms",
+  ])
+  expect played.calls.value_at(1).piece.replaces == played.calls.value_at(0).piece.id
+  expect played.outcomes() == [:complete, :complete]
+}
+
 test "a restarted server isn't woken by its timers from before" {
   // The old pulses would come at 1250ms, and the new ones come at 1132 and 1382ms.
   played = play([
@@ -1202,9 +1213,17 @@ test "only a lost piece is taken over, and by one server at a time" (seed: u32) 
     for _, call in played.calls {
       id = call.piece.replaces else continue
       lost = played.calls[id]
+      expect call.piece.days == lost.piece.days
+
+      // To a server that was down as a piece ended, its owner seems to have fallen silent.
+      missed_its_end = call.piece.id.owner == outage.server
+        and lost.fate is :answered(at) | :canceled(at)
+        and outage.until is some(back)
+        and outage.from - scenario.delay.longest <= at < back
+      if missed_its_end { continue }
+
       expect id.owner == outage.server and lost.fate is :unanswered
       expect lost.piece.started < outage.from <= call.piece.started
-      expect call.piece.days == lost.piece.days
       if heir_ended.get(id) is some(ended) {
         expect ended <= call.piece.started or played.follows_two_losses(scenario, call.piece)
       }
