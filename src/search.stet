@@ -30,8 +30,15 @@ pub type Search {
     if slot is :filled(entry) { entry.schedule.day == @request.dates.first + at }
   }
 
+  // A date never loses more than two of other servers' pieces in a row, nor waits on a third.
+  claim every day: Day { 0 <= @losses_on(day) <= 2 }
+  claim every at, slot in @slots {
+    if slot is :awaiting(id) and id.owner != @server { @losses_on(@request.dates.first + at) < 2 }
+  }
+
 pub fn Search.new(take request: Request, server: ServerId) -> Search {
-  claim result.request == old request
+  claim result.request == old request and result.server == server
+  claim every day: Day { result.losses_on(day) == 0 }
   claim every slot in result.slots { slot is :unplanned }
 
   day_count = request.dates.last - request.dates.first + 1
@@ -91,7 +98,7 @@ fn Search.may_wait_on(self, owner: ServerId, day: Day) -> Bool {
 // Waits on the piece for each unplanned date that it has, apart from those that are left to the
 // search's own server. Returns whether there were any.
 pub fn Search.join(edit self, piece: Piece) -> Bool {
-  claim @request == old @request
+  claim @request == old @request and @losses == old @losses
   claim if result { suits(piece, @request) } else { @slots == old @slots }
   claim every at, before in old @slots {
     if before is :unplanned
@@ -118,6 +125,13 @@ pub fn Search.join(edit self, piece: Piece) -> Bool {
   has_joined
 }
 
+// What a slot's count should be once the piece is lost.
+spec fn Search.losses_without(self, piece: PieceId, at: Int) -> Int {
+  count = @losses_on(@request.dates.first + at)
+  if @slots[at] != :awaiting(piece) { return count }
+  if piece.owner != @server { count + 1 } else if count == 2 { 0 } else { count }
+}
+
 // Stops waiting on a piece that won't be delivered, and counts the loss for each of those dates.
 pub fn Search.release(edit self, piece: PieceId) {
   claim @request == old @request
@@ -125,7 +139,21 @@ pub fn Search.release(edit self, piece: PieceId) {
     @slots[at] == if before == :awaiting(piece) { :unplanned } else { before }
   }
 
+  claim every at, _ in @slots {
+    @losses_on(@request.dates.first + at) == (old self).losses_without(piece, at)
+  }
+
   for at in 0..@slots.size {
+    invariant every other, _ in @slots {
+      day = @request.dates.first + other
+      @losses_on(day)
+        == if other < at {
+          (old self).losses_without(piece, other)
+        } else {
+          (old self).losses_on(day)
+        }
+    }
+
     if @slots[at] != :awaiting(piece) { continue }
     @slots[at] = :unplanned
     day = @request.dates.first + at
@@ -152,7 +180,7 @@ pub fn Search.trusts(self, piece: Piece) -> Bool {
 
 // Takes each missing date from the results, whichever piece it was waiting on.
 pub fn Search.fill(edit self, results: Results) {
-  claim @request == old @request
+  claim @request == old @request and @losses == old @losses
   claim every at, before in old @slots {
     @slots[at] == before
       or (before is not :filled(_)
