@@ -1,7 +1,7 @@
 # Notes
 
 ## Open questions about the spec
-None.
+- Should a search that has lost two pieces also subscribe to another server's, while its own server calls? It doesn't, as the rule is to join none. So if its server is cut off from the airline, it misses a call that ends elsewhere before its own is given up, unless it's sent those results anyway. It then needs a later call (rule 16), and times out if there's none.
 
 ## Rules that must always hold
 1. A complete answer has every date that I asked for, exactly once, and no other.
@@ -33,7 +33,7 @@ A visitor brings no dates or subscriptions to a new server. So after a move, rul
 - A visitor can register for a call that was just given up. If their subscription reaches the calling server before the reply, they get the reply too.
 - A loss is counted on the turn that finds the piece lost, and just for the dates that were waiting on it. Losing a piece of my own server's before a second loss neither counts nor starts the count again.
 - After a second loss, a piece that was given up or fell silent is taken over whole, with its visitors, even if another server has already taken it over. After a cancellation, or results that didn't come, the call is for just the missing dates.
-- A search waits up to a round for its server's turn, and meanwhile joins no piece that's announced. With 1,000 servers and the default delay, a lone search can time out before its turn.
+- A search waits up to a round for its server's turn, and meanwhile joins no piece that's announced.
 - A search avoids servers that have let it down, as it can't tell a cut link from a slow airline. That costs calls. It goes on avoiding them when its count of losses starts again.
 - An owner whose own visitor leaves finishes the call for the others.
 - A call that was given up is never canceled. Its server isn't told who leaves after that, so a late reply may go to a server whose registered visitors have gone.
