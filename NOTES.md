@@ -1,28 +1,21 @@
 # Notes
 
-## Open questions about the spec
-- Should a search that has lost two pieces also subscribe to another server's, while its own server calls? It doesn't, as the rule is to join none. So if its server is cut off from the airline, it misses a call that ends elsewhere before its own is given up, unless it's sent those results anyway. It then needs a later call (rule 16), and times out if there's none.
+README.md explains the terms, and gives the scenario format, the servers' rules and the limits.
 
 ## Rules that must always hold
-1. A complete answer has every date that I asked for, exactly once, and no other.
-2. I'm never given results that were fetched for another route or other filters, or that are older than I allowed.
-3. Someone else leaving never cancels a piece that I'm registered for.
-4. If the server that's fetching my dates quits or crashes, a waiting server takes over, and I still get my answer if there's time.
-5. My search ends exactly once, and by my deadline.
-6. While the network and the servers are healthy, no server asks the airline for a date that a suitable piece is already fetching, unless one of its searches has lost two pieces for that date (rule 15).
-7. The same scenario always gives the same report, and its count of calls is the number that the servers really made.
-8. If a call that I registered for is answered, its server stays up and our link is healthy, I get its dates one network delay later at most, unless my search has ended.
-9. Late results never give me a date twice, or one that's older than I allowed.
-10. I never wait for a date that my server was keeping, fresh enough for me, when I arrived.
-11. Kept or not, no date comes twice, or for another route or filters, or older than I allowed.
-12. If my server knew of a change when I arrived, I get nothing for that route from a call that started before the change, wherever I move afterwards.
-13. With `move`, my search never ends as `server quit` or `server crashed`, and it ends as `server down` only if no server is up.
-14. Without `move`, nobody is moved, and the report says nothing of moves.
-15. If my server stays up and its link to the airline is healthy, I wait on two lost pieces at most for any date before it fetches that date itself, whatever happens elsewhere.
-16. If my server is cut off from the airline, other servers' calls can still answer me.
-17. On a healthy network, if I arrive over a network delay after both a change and my server's last restart, nothing that I get for that route comes from a call before the change.
+1. No answer gives me a date twice, or one that I didn't ask for, and a complete answer has them all. Nothing in it was fetched for another route or other filters, or is older than I allowed. That goes for late and kept results too.
+2. If my server knew of a change when I arrived, I get nothing for that route from a call that started before the change, wherever I move afterwards. On a healthy network it does know, if I arrive over a network delay after both the change and its last restart.
+3. My search ends exactly once, and by my deadline. With `move`, it never ends as `server quit` or `server crashed`, and it ends as `server down` only if no server is up.
+4. I never wait for a date that my server was keeping, fresh enough for me, when I arrived.
+5. Someone else leaving never cancels a piece that I'm registered for.
+6. If a call that I registered for is answered, its server stays up and our link is healthy, I get its dates one network delay later at most, unless my search has ended.
+7. If the server that's fetching my dates quits or crashes, a waiting server takes over, and I still get my answer if there's time.
+8. If my server stays up and its link to the airline is healthy, I wait on two lost pieces at most for any date before it fetches that date itself, whatever happens elsewhere.
+9. If my server is cut off from the airline, other servers' calls can still answer me.
+10. While the network and the servers are healthy, no server asks the airline for a date that a suitable piece is already fetching, unless one of its searches has lost two pieces for that date (rule 8).
+11. The same scenario always gives the same report, and its count of calls is the number that the servers really made.
 
-A visitor brings no dates or subscriptions to a new server. So after a move, rules 3, 8, 10 and 15 are about the server that they're on, and what they registered for from there.
+A visitor brings no dates or subscriptions to a new server. So after a move, rules 4, 5, 6 and 8 are about the server that they're on, and what they registered for from there.
 
 ## Other rules
 - A call is one piece: a route, its filters and a set of dates, which may have gaps. The report also counts the dates that were fetched.
