@@ -5,7 +5,7 @@ import server/scenarios { CommandResult, run_command, start_command }
 const takeover: [u8] = embed "../scenarios/takeover.txt"
 const takeover_report: [u8] = embed "../scenarios/takeover.report"
 
-fn with_tool(scene: fn()) {
+pub fn with_tool(scene: fn()) {
   scenarios.run(main, autostart: false, files: [("takeover", takeover.utf8_lossy())], scene)
 }
 
@@ -58,8 +58,11 @@ test "each exit code" with scenarios {
       stderr: "flightshare: line 2: expected whole milliseconds, such as 250ms or 1.5s, not soon\n",
     }
 
-    expect run_command("run x")
-      == CommandResult { exit_code: 2, stderr: "flightshare: \"x\": no such file or folder\n" }
+    expect run_command("run missing.txt") == CommandResult {
+      exit_code: 2,
+      stderr: "flightshare: \"missing.txt\": no such file or folder\n",
+    }
+
     expect run_command("walk").exit_code == 2
     expect run_command("--help").stdout.contains("usage")
   })

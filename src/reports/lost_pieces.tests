@@ -241,3 +241,124 @@ test "if my own server's piece is lost too, I can join another's again" with sce
     """
   expect_report(scenario, report)
 }
+
+test "a crashed server's piece is taken over whole, although that fetches more dates"
+    with scenarios {
+  scenario = """
+    delay 10ms
+    search ann server=1 at=0s route=LHR-JFK dates=2027-03-01..2027-03-03
+    search bob server=2 at=100ms route=LHR-JFK dates=2027-03-02
+    search cat server=1 at=2s route=LHR-JFK dates=2027-03-01
+    crash server=1 at=1s
+    """
+  report = """
+    ann: server crashed at 1.000s, server 1, LHR-JFK 2027-03-01..2027-03-03
+    bob: complete at 3.780s, server 2, LHR-JFK 2027-03-02
+      2027-03-02  1 flight  from $488  call 2, as of 1.770s
+    cat: server down at 2.000s, server 1, LHR-JFK 2027-03-01
+
+    call 1: server 1 at 0.000s, LHR-JFK 2027-03-01..2027-03-03, unanswered
+    call 2: server 2 at 1.760s, LHR-JFK 2027-03-01..2027-03-03, replaces call 1, answered at 3.780s
+
+    searches: 3, 1 complete, 1 server crashed, 1 server down (1 complete without sharing)
+    calls: 2 (2 without sharing), 0 avoided
+    dates fetched: 6 (4 without sharing), -2 avoided
+    waits: median 3.680s, 95% 3.680s, longest 3.680s
+    waits without sharing: median 2.020s, 95% 2.020s, longest 2.020s
+    """
+  expect_report(scenario, report)
+}
+
+test "I don't join the next piece of a server that has let me down" with scenarios {
+  scenario = """
+    servers 2
+    delay 10ms
+    fault hosts=1,airline loss=100%
+    search ann server=2 at=100ms route=LHR-JFK dates=2027-03-01
+    search v1 server=1 at=0s route=LHR-JFK dates=2027-03-01
+    search v2 server=1 at=1.5s route=LHR-JFK dates=2027-03-01 fresh=0s
+    """
+  report = """
+    ann: complete at 4.055s, server 2, LHR-JFK 2027-03-01
+      2027-03-01  1 flight  from $519  call 3, as of 2.045s
+    v1: complete at 4.065s, server 1, LHR-JFK 2027-03-01
+      2027-03-01  1 flight  from $519  call 3, as of 2.045s
+    v2: complete at 4.065s, server 1, LHR-JFK 2027-03-01
+      2027-03-01  1 flight  from $519  call 3, as of 2.045s
+
+    call 1: server 1 at 0.000s, LHR-JFK 2027-03-01, unanswered
+    call 2: server 1 at 1.518s, LHR-JFK 2027-03-01, unanswered
+    call 3: server 2 at 2.035s, LHR-JFK 2027-03-01, replaces call 1, answered at 4.055s
+
+    searches: 3, 3 complete (1 complete without sharing)
+    calls: 3 (11 without sharing), 8 avoided
+    dates fetched: 3 (11 without sharing), 8 avoided
+    waits: median 3.955s, 95% 4.065s, longest 4.065s
+    waits without sharing: median 2.020s, 95% 2.020s, longest 2.020s
+    """
+  expect_report(scenario, report)
+}
+
+test "a piece that's given up at a pulse is still left to the other servers" with scenarios {
+  scenario = """
+    servers 5
+    delay 49ms
+    fault hosts=1,airline loss=100%
+    search ann server=1 at=0s route=LHR-JFK dates=2027-03-01
+    search bob server=2 at=500ms route=LHR-JFK dates=2027-03-01
+    """
+  report = """
+    ann: complete at 4.447s, server 1, LHR-JFK 2027-03-01
+      2027-03-01  1 flight  from $519  call 2, as of 2.349s
+    bob: complete at 4.398s, server 2, LHR-JFK 2027-03-01
+      2027-03-01  1 flight  from $519  call 2, as of 2.349s
+
+    call 1: server 1 at 0.000s, LHR-JFK 2027-03-01, unanswered
+    call 2: server 2 at 2.300s, LHR-JFK 2027-03-01, replaces call 1, answered at 4.398s
+
+    searches: 2, 2 complete (1 complete without sharing)
+    calls: 2 (6 without sharing), 4 avoided
+    dates fetched: 2 (6 without sharing), 4 avoided
+    waits: median 3.898s, 95% 4.447s, longest 4.447s
+    waits without sharing: median 2.098s, 95% 2.098s, longest 2.098s
+    """
+  expect_report(scenario, report)
+}
+
+test "after two losses, I can miss a call that ends while my cut-off server is trying"
+    with scenarios {
+  scenario = """
+    servers 4
+    delay 10ms
+    fault hosts=4,airline loss=100%
+    search ann server=4 at=100ms route=LHR-JFK dates=2027-03-01
+    search v1 server=1 at=0s route=LHR-JFK dates=2027-03-01
+    search v2 server=2 at=100ms route=LHR-JFK dates=2027-03-01
+    search cat server=3 at=1.9s route=LHR-JFK dates=2027-03-01 fresh=0s
+    quit server=1 at=1s
+    quit server=2 at=2s
+    """
+  report = """
+    ann: timed out at 10.100s, server 4, LHR-JFK 2027-03-01
+      missing 2027-03-01
+    v1: server quit at 1.000s, server 1, LHR-JFK 2027-03-01
+    v2: server quit at 2.000s, server 2, LHR-JFK 2027-03-01
+    cat: complete at 3.934s, server 3, LHR-JFK 2027-03-01
+      2027-03-01  1 flight  from $513  call 3, as of 1.924s
+
+    call 1: server 1 at 0.000s, LHR-JFK 2027-03-01, unanswered
+    call 2: server 2 at 1.023s, LHR-JFK 2027-03-01, replaces call 1, unanswered
+    call 3: server 3 at 1.914s, LHR-JFK 2027-03-01, answered at 3.934s
+    call 4: server 4 at 2.013s, LHR-JFK 2027-03-01, replaces call 2, unanswered
+    call 5: server 4 at 4.081s, LHR-JFK 2027-03-01, replaces call 4, unanswered
+    call 6: server 4 at 6.149s, LHR-JFK 2027-03-01, replaces call 5, unanswered
+    call 7: server 4 at 8.217s, LHR-JFK 2027-03-01, replaces call 6, canceled at 10.100s
+
+    searches: 4, 1 complete, 1 timed out, 2 server quit (1 complete without sharing)
+    calls: 7 (8 without sharing), 1 avoided
+    dates fetched: 7 (8 without sharing), 1 avoided
+    waits: median 2.034s, 95% 2.034s, longest 2.034s
+    waits without sharing: median 2.020s, 95% 2.020s, longest 2.020s
+    """
+  expect_report(scenario, report)
+}

@@ -185,3 +185,35 @@ test "a visitor who moves at once joins a call that's underway" with scenarios {
     """
   expect_report(scenario, report)
 }
+
+test "a change goes with a visitor to a server that missed it" with scenarios {
+  scenario = """
+    delay 10ms
+    move 1s
+    keep 1m
+    change route=LHR-JFK at=1s
+    fault hosts=2,airline from=1s until=1001ms loss=100%
+    search bob server=2 at=0s route=LHR-JFK dates=2027-03-01
+    search ann server=1 at=1011ms route=LHR-JFK dates=2027-03-01
+    quit server=1 at=1.5s
+    """
+  report = """
+    bob: complete at 2.031s, server 2, LHR-JFK 2027-03-01
+      2027-03-01  1 flight  from $545  call 1, as of 0.021s
+    ann: complete at 4.539s, server 2 (moved from 1), LHR-JFK 2027-03-01
+      2027-03-01  1 flight  from $519  call 3, as of 2.529s
+
+    call 1: server 2 at 0.011s, LHR-JFK 2027-03-01, answered at 2.031s
+    call 2: server 1 at 1.023s, LHR-JFK 2027-03-01, canceled at 1.500s
+    call 3: server 2 at 2.519s, LHR-JFK 2027-03-01, answered at 4.539s
+
+    searches: 2, 2 complete (2 complete without sharing)
+    calls: 3 (3 without sharing), 0 avoided
+    dates fetched: 3 (3 without sharing), 0 avoided
+    dates from kept results: 0
+    moves: 1
+    waits: median 2.031s, 95% 3.528s, longest 3.528s
+    waits without sharing: median 2.020s, 95% 3.509s, longest 3.509s
+    """
+  expect_report(scenario, report)
+}
