@@ -17,7 +17,7 @@ pub data Run {
   calls: Map<PieceId, Call>,    // In the order that they were made.
 }
 
-type Event =
+pub type Event =
   | stop(Outage)
   | restart(ServerId)
   | arrive(VisitorId)

@@ -5,6 +5,24 @@ import ./parser
 import ./scenario { Visit }
 import ./schedules { Day }
 
+// An event that's about to happen, and what a test may ask about the run so far.
+pub type Step { pub at: Millis, pub event: read Event, world: read World }
+
+pub fn Step.fate(self, id: PieceId) -> Fate { @world.calls[id].fate }
+pub fn Step.has_ended(self, visitor: VisitorId) -> Bool { @world.has_ended(visitor) }
+pub fn Step.boot(self, server: ServerId) -> Int { @world.machines[server - 1].boot }
+
+// Plays a scenario as `run` does, and shows each event to `watch` just before it happens.
+pub fn run_watching(scenario: Scenario, watch: fn(Step)) -> Run {
+  var world = World(scenario)
+  while world.queue.peek() is some(next) {
+    watch(Step { at: next.at, event: next.event, world })
+    _ = world.step()
+  }
+
+  world.finish()
+}
+
 // A search for some days of January 1970, whose day numbers are one less.
 fn search(name: Str, server: Int, at: Str, first: Int, last: Int, more: Str = "") -> Text {
   dates = "1970-01-{first.zero_pad(2)}..1970-01-{last.zero_pad(2)}"
@@ -272,12 +290,11 @@ test "a call stays canceled if its reply was already on the way" {
 
 test "the airline answers a duplicated call once, and the first copy of its reply counts" {
   scenario = parser.parse("delay 1ms..500ms\nfault duplicate=100%\n{search("a", 1, "0s", 1, 1)}")
-  var world = World(scenario), replies = 0
-  while world.step() {
-    if world.queue.peek()?.event is some(:call_ends(_)) { replies += 1 }
-  }
+  var replies = 0
+  played = run_watching(scenario, step => {
+    if step.event is :call_ends(_) { replies += 1 }
+  })
 
-  played = world.finish()
   expect replies == 1
   expect played.calls.value_at(0).fate == :answered(played.answers[0].at)
 }
@@ -771,9 +788,9 @@ test "nothing is done for me in my deadline's millisecond, or after it" (seed: u
   })
 }
 
-// Returns the visitors that the next event shows to be registered for a piece.
-fn World.registrations_shown(self) -> (PieceId, Map<VisitorId, Registration>)? {
-  :deliver(_, :message(_, message)) = (try @queue.peek()).event else return none
+// Returns the visitors that an event shows to be registered for a piece.
+fn registrations_shown(event: Event) -> (PieceId, Map<VisitorId, Registration>)? {
+  :deliver(_, :message(_, message)) = event else return none
   match message {
     :subscribe(id, visitors) => (id, visitors)
     :notice(fetch, _) => (fetch.piece.id, fetch.registered)
@@ -784,16 +801,14 @@ fn World.registrations_shown(self) -> (PieceId, Map<VisitorId, Registration>)? {
 // Plays a scenario, and also returns the visitors who were seen to register for each piece, with
 // how often they had moved.
 fn run_with_registrations(scenario: Scenario) -> (Run, Map<PieceId, Set<(VisitorId, Int)>>) {
-  var world = World(scenario), registered = Map<PieceId, Set<(VisitorId, Int)>>()
-  loop {
-    if world.registrations_shown() is some((id, visitors)) and world.calls[id].fate is :unanswered {
+  var registered = Map<PieceId, Set<(VisitorId, Int)>>()
+  played = run_watching(scenario, step => {
+    if registrations_shown(step.event) is some((id, visitors)) and step.fate(id) is :unanswered {
       registered.get_or_insert(id, Set()).extend(visitors.map((who, given) => (who, given.moves)))
     }
+  })
 
-    if not world.step() { break }
-  }
-
-  (world.finish(), registered)
+  (played, registered)
 }
 
 test "whatever fails, a piece is never canceled while a registered visitor waits" (seed: u32) {
@@ -1005,34 +1020,30 @@ fn Heard.source(self, visit: Visit, day: Day, keep: Millis) -> PieceId? {
 // Plays a scenario, and also returns what each visitor's server had heard when they arrived. After
 // a move, that's the new server's results, and the changes that any of theirs had heard.
 fn run_with_model(scenario: Scenario) -> (Run, List<Heard>) {
-  var world = World(scenario), heard = List.filled(scenario.servers, Heard {})
+  var heard = List.filled(scenario.servers, Heard {})
   var on_arrival = List.filled(scenario.visits.size, Heard {})
-  while world.queue.peek() is some(next) {
-    match next.event {
-      :stop(outage) => heard[outage.server - 1] = Heard {}
-      :arrive(visitor) => on_arrival[Int(visitor)] = heard[scenario.visits[Int(visitor)].server - 1]
-      :finish_move(visitor) if not world.has_ended(visitor) => {
-        stays = scenario.stays(scenario.visits[Int(visitor)], next.at)
-        stay = stays[stays.size - 1]
-        if stay.from == next.at {
-          on_arrival[Int(visitor)].results = heard[stay.server - 1].results
-          on_arrival[Int(visitor)].changes += heard[stay.server - 1].changes
-        }
+  played = run_watching(scenario, step => match step.event {
+    :stop(outage) => heard[outage.server - 1] = Heard {}
+    :arrive(visitor) => on_arrival[Int(visitor)] = heard[scenario.visits[Int(visitor)].server - 1]
+    :finish_move(visitor) if not step.has_ended(visitor) => {
+      stays = scenario.stays(scenario.visits[Int(visitor)], step.at)
+      stay = stays[stays.size - 1]
+      if stay.from == step.at {
+        on_arrival[Int(visitor)].results = heard[stay.server - 1].results
+        on_arrival[Int(visitor)].changes += heard[stay.server - 1].changes
       }
-      :deliver(id, input) if not scenario.is_down(id, next.at) => match input {
-        :change(change) => heard[id - 1].changes.push(change)
-        :message(_, :results(results)) => heard[id - 1].results.push(results)
-        :reply(results) if results.piece.id.boot == world.machines[id - 1].boot =>
-          heard[id - 1].results.push(results)
-        else => {}
-      }
+    }
+    :deliver(id, input) if not scenario.is_down(id, step.at) => match input {
+      :change(change) => heard[id - 1].changes.push(change)
+      :message(_, :results(results)) => heard[id - 1].results.push(results)
+      :reply(results) if results.piece.id.boot == step.boot(id) =>
+        heard[id - 1].results.push(results)
       else => {}
     }
+    else => {}
+  })
 
-    _ = world.step()
-  }
-
-  (world.finish(), on_arrival)
+  (played, on_arrival)
 }
 
 test "I take just what my server keeps for me, and nothing from before a change it knew" (
@@ -1136,11 +1147,9 @@ test "a server is sent every change, and each route's latest again as it comes b
       }
     }
 
-    var world = World(scenario)
-    while world.queue.peek() is some(next) {
-      if next.event is :deliver(id, :change(change)) { sent.push((id, change.route, change.at)) }
-      _ = world.step()
-    }
+    _ = run_watching(scenario, step => {
+      if step.event is :deliver(id, :change(change)) { sent.push((id, change.route, change.at)) }
+    })
 
     expect sent.sorted() == expected.sorted()
   })
@@ -1309,18 +1318,15 @@ fn Scenario.longest_loss(self) -> Millis {
 // Plays a scenario, and also returns the other servers' pieces that each visitor was seen to
 // subscribe to, by how often they had moved.
 fn run_with_subscriptions(scenario: Scenario) -> (Run, Map<(VisitorId, Int), Set<PieceId>>) {
-  var world = World(scenario), subscribed = Map<(VisitorId, Int), Set<PieceId>>()
-  while world.queue.peek() is some(next) {
-    if next.event is :deliver(_, :message(_, :subscribe(id, visitors))) {
-      for visitor, given in visitors {
-        subscribed.get_or_insert((visitor, given.moves), Set()).add(id)
-      }
+  var subscribed = Map<(VisitorId, Int), Set<PieceId>>()
+  played = run_watching(scenario, step => {
+    :deliver(_, :message(_, :subscribe(id, visitors))) = step.event else return
+    for visitor, given in visitors {
+      subscribed.get_or_insert((visitor, given.moves), Set()).add(id)
     }
+  })
 
-    _ = world.step()
-  }
-
-  (world.finish(), subscribed)
+  (played, subscribed)
 }
 
 test "if my server can reach the airline, I wait on two of the others' pieces at most" (seed: u32) {
