@@ -1,5 +1,6 @@
 // Random scenarios that are small and busy, so that searches overlap and faults hit them.
 import random
+import ./measures { round_length }
 import ./scenario { Fault, Host, Outage, Scenario, Span, Visit }
 import ./schedules { Change, Dates, Millis, Query, Request, ServerId, VisitorId }
 import ./simulation
@@ -217,7 +218,7 @@ pub fn cut_off(edit rng: random.Rng) -> Scenario {
 pub fn cut_off_and_busy(edit rng: random.Rng) -> Scenario {
   var scenario = cut_off(edit rng)
   cluster = simulation.cluster_of(scenario)
-  spacing = max(cluster.call_timeout() / 2, cluster.servers * (cluster.max_delay + 1))
+  spacing = max(cluster.call_timeout() / 2, round_length(scenario))
   for fault in scenario.faults {
     :server(server) = fault.hosts[0] else panic("each fault is a server's link to the airline")
     for step in 0..30 {
@@ -237,7 +238,7 @@ pub fn cut_off_until_helped(edit rng: random.Rng) -> Scenario {
   }
 
   scenario.servers += 1
-  round = scenario.servers * (scenario.delay.longest + 1)
+  round = round_length(scenario)
   call_time = max(1000, 4 * round)
   scenario.call_time = Span { shortest: call_time, longest: call_time }
   helped_from = 6000 + rng.below(4 * call_time)
@@ -274,7 +275,7 @@ pub fn troubled(edit rng: random.Rng) -> Scenario {
   var scenario = patient(edit rng)
   scenario.servers = max(scenario.servers, 2)
   cluster = simulation.cluster_of(scenario)
-  round = cluster.servers * (cluster.max_delay + 1)
+  round = round_length(scenario)
   healthy = scenario.visits[0].server
   common = Trouble.all[rng.below(Trouble.all.size)]
   for server in 1..=scenario.servers {

@@ -1,6 +1,7 @@
 import random
 import ./crowds
 import ./fetches { Registration }
+import ./measures { asks_for, day_count, longest_call, round_length }
 import ./parser
 import ./scenario { Visit }
 import ./schedules { Day }
@@ -745,12 +746,11 @@ test "whatever fails, each line of an answer is right, fresh and there once" (se
       expect answer.visitor == request.visitor
       expect visit.arrives <= answer.at <= min(request.deadline, visit.leaves else request.deadline)
 
-      day_count = request.dates.last - request.dates.first + 1
-      expect (answer.entries.size == day_count) == (answer.outcome is :complete)
+      expect (answer.entries.size == day_count(visit)) == (answer.outcome is :complete)
       expect Set.of(answer.entries.map(entry => entry.schedule.day)).size == answer.entries.size
       for entry in answer.entries {
         schedule = entry.schedule
-        expect request.dates.first <= schedule.day <= request.dates.last
+        expect asks_for(visit, schedule.day)
         expect schedule == airline.schedule(request.query, schedule.day, schedule.read_at)
         expect request.fresh_since <= schedule.read_at <= answer.at
 
@@ -780,9 +780,7 @@ test "nothing is done for me in my deadline's millisecond, or after it" (seed: u
         visit => scenario.stays(visit, call.piece.started).last()?.server == id.owner
           and visit.request.query == call.piece.query
           and visit.arrives <= call.piece.started < visit.request.deadline
-          and call.piece.days.any(
-            day => visit.request.dates.first <= day <= visit.request.dates.last
-          )
+          and call.piece.days.any(day => asks_for(visit, day))
       )
     }
   })
@@ -841,7 +839,6 @@ test "I get the dates of an answered call that I registered for, one delay later
     (played, registered) = run_with_registrations(scenario)
     for at, answer in played.answers {
       visit = scenario.last_arrival(answer)
-      dates = visit.request.dates
       lost = scenario.lost_on_the_way(answer)
 
       // The time by which each date has to have come.
@@ -853,13 +850,11 @@ test "I get the dates of an answered call that I registered for, one delay later
         limit = arrives_by(scenario, id.owner, visit.server, replied) else continue
         if lost is some(moving_from) and moving_from <= limit { continue }
         for day in call.piece.days {
-          if dates.first <= day <= dates.last { due[day] = min(limit, due.get(day) else limit) }
+          if asks_for(visit, day) { due[day] = min(limit, due.get(day) else limit) }
         }
       }
 
-      if due.size == dates.last - dates.first + 1 {
-        expect due.any((_, limit) => answer.at <= limit)
-      }
+      if due.size == day_count(visit) { expect due.any((_, limit) => answer.at <= limit) }
 
       if answer.outcome is not :complete | :timed_out or lost is not none { continue }
       for day, limit in due {
@@ -877,7 +872,7 @@ test "I get the dates of an answered call that I registered for, one delay later
 test "other visitors leaving never makes me wait for a second call" (seed: u32) {
   for_scenarios(seed, crowds.impatient, scenario => {
     delay = scenario.delay.longest
-    round = scenario.servers * (delay + 1)
+    round = round_length(scenario)
     for at, answer in run(scenario).answers {
       waited = answer.at - scenario.visits[at].arrives
       expect waited <= scenario.call_time.longest + 3 * round + 5 * delay
@@ -905,13 +900,12 @@ test "once the faults are over, everyone who's still waiting gets an answer" (se
 // outage. Returns when the visitor's server heard of each cancellation that theirs may have
 // crossed.
 fn Run.crossed_cancellations(self, visit: Visit, answer: Answer, delay: Millis) -> List<Millis> {
-  dates = visit.request.dates
   @calls.filter_map((id, call) => {
     :canceled(at) = call.fate else return none
     could_cross = id.owner != visit.server
       and visit.arrives - delay <= at < answer.at
       and call.piece.query == visit.request.query
-      and call.piece.days.any(day => dates.first <= day <= dates.last)
+      and call.piece.days.any(day => asks_for(visit, day))
     if could_cross { some(at + delay) } else { none }
   })
 }
@@ -955,7 +949,7 @@ fn Run.follows_two_losses(self, scenario: Scenario, piece: Piece) -> Bool {
       and piece.started <= @answers[Int(visit.request.visitor)].at
       and scenario.stays(visit, piece.started).last()?.server == piece.id.owner
       and piece.days.any(
-        day => visit.request.dates.first <= day <= visit.request.dates.last
+        day => asks_for(visit, day)
           and others.count(call => call.piece.days.has(day) and scenario.could_lose(visit, call))
             >= 2
       )
@@ -980,7 +974,7 @@ test "when all is well, a date is fetched twice at once only for a fresher answe
             visit => visit.server == later.piece.id.owner
               and visit.arrives <= later.piece.started
               and visit.request.query == later.piece.query
-              and visit.request.dates.first <= day <= visit.request.dates.last
+              and asks_for(visit, day)
               and (visit.request.fresh_since > earlier.piece.started
                 or scenario.has_change_between(earlier.piece.started, visit))
           )
@@ -1059,13 +1053,12 @@ test "I take just what my server keeps for me, and nothing from before a change 
         continue
       }
 
-      dates = visit.request.dates
       var kept = List<(Day, PieceId)>()
-      for day in dates.first..=dates.last {
+      for day in visit.request.dates.first..=visit.request.dates.last {
         if heard.source(visit, day, scenario.keep) is some(id) { kept.push((day, id)) }
       }
 
-      if kept.size == dates.last - dates.first + 1 {
+      if kept.size == day_count(visit) {
         expect (answer.outcome, answer.at) == (:complete, visit.arrives)
       }
 
@@ -1158,9 +1151,6 @@ test "a server is sent every change, and each route's latest again as it comes b
 // The tests below bound what a takeover costs. They work their limits out from README.md, and not
 // from the servers' own.
 
-// The longest wait for a server's turn.
-fn Scenario.round(self) -> Millis { @servers * (@delay.longest + 1) }
-
 // When every waiting server knows that it's no use waiting for the server that stopped.
 fn known_lost_by(scenario: Scenario, played: Run, outage: Outage) -> Millis {
   delay = scenario.delay.longest
@@ -1201,7 +1191,7 @@ test "after a crash or a quit, my dates are called for within one more round" (s
       expect answer.outcome is :complete
 
       crossed = played.crossed_cancellations(visit, answer, scenario.delay.longest).max()
-      called_by = max(max(visit.arrives, known), crossed else known) + scenario.round()
+      called_by = max(max(visit.arrives, known), crossed else known) + round_length(scenario)
       for entry in answer.entries {
         expect played.has_called_for(visit, entry.schedule.day, called_by)
       }
@@ -1266,9 +1256,6 @@ test "until a second loss, each call that an outage cuts off costs at most one m
   })
 }
 
-// The longest that a call and its reply take on a healthy network.
-fn Scenario.longest_call(self) -> Millis { @call_time.longest + 2 * @delay.longest }
-
 test "a server that got no reply tries again only once the others have had a turn" (seed: u32) {
   set_time_limit(120s)
   for_scenarios(seed, each(crowds.cut_off, crowds.lagging), scenario => {
@@ -1276,8 +1263,8 @@ test "a server that got no reply tries again only once the others have had a tur
     for id, call in played.calls {
       lost = call.piece.replaces else continue
       if lost.owner != id.owner { continue }
-      overdue = played.calls[lost].piece.started + scenario.longest_call()
-      expect call.piece.started > overdue + scenario.round()
+      overdue = played.calls[lost].piece.started + longest_call(scenario)
+      expect call.piece.started > overdue + round_length(scenario)
     }
   })
 }
@@ -1293,7 +1280,8 @@ test "if my server can reach the airline, those that can't don't keep me waiting
       if scenario.faults.any(fault => fault.hosts.has(:server(visit.server))) { continue }
 
       // A piece is given up on its owner's turn, and taken over on another's.
-      limit = attempts * (scenario.longest_call() + 2 * scenario.round()) + scenario.round()
+      limit =
+        attempts * (longest_call(scenario) + 2 * round_length(scenario)) + round_length(scenario)
       expect answer.at - visit.arrives <= limit
       expect answer.outcome is :complete or answer.at == visit.request.deadline
     }
@@ -1312,7 +1300,13 @@ fn Scenario.can_reach_airline(self, server: ServerId) -> Bool {
 fn Scenario.longest_loss(self) -> Millis {
   delay = @delay.longest
   lag = @faults.map(fault => fault.lag).max() else 0
-  @longest_call() + @round() + lag + delay + max(3 * 250 + delay, 2 * delay) + 250 + @round()
+  longest_call(self)
+    + round_length(self)
+    + lag
+    + delay
+    + max(3 * 250 + delay, 2 * delay)
+    + 250
+    + round_length(self)
 }
 
 // Plays a scenario, and also returns the other servers' pieces that each visitor was seen to
@@ -1333,7 +1327,7 @@ test "if my server can reach the airline, I wait on two of the others' pieces at
   set_time_limit(120s)
   for_scenarios(seed, each(crowds.troubled, crowds.moving), scenario => {
     (played, subscribed) = run_with_subscriptions(scenario)
-    limit = scenario.round() + 2 * scenario.longest_loss() + scenario.longest_call()
+    limit = round_length(scenario) + 2 * scenario.longest_loss() + longest_call(scenario)
     for at, answer in played.answers {
       visit = scenario.last_arrival(answer)
       if not scenario.can_reach_airline(visit.server) { continue }
@@ -1341,7 +1335,7 @@ test "if my server can reach the airline, I wait on two of the others' pieces at
 
       // A subscription doesn't say which dates it's for, so this is exact only for a single date.
       pieces = subscribed.get((answer.visitor, played.paths[at].size - 1)) else continue
-      expect pieces.size <= 2 * (visit.request.dates.last - visit.request.dates.first + 1)
+      expect pieces.size <= 2 * day_count(visit)
     }
   })
 }
