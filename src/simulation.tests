@@ -956,7 +956,9 @@ fn Run.follows_two_losses(self, scenario: Scenario, piece: Piece) -> Bool {
   )
 }
 
-test "when all is well, a date is fetched twice at once only for a fresher answer" (seed: u32) {
+test "when all is well, a date is fetched twice at once only for freshness or after two losses" (
+  seed: u32,
+) {
   for_scenarios(seed, each(crowds.patient, crowds.distant), scenario => {
     played = run(scenario)
     expect played.outcomes().all(outcome => outcome is :complete)
@@ -1269,12 +1271,13 @@ test "a server that got no reply tries again only once the others have had a tur
   })
 }
 
-// At worst I try each server that's cut off, and its piece then passes through all that I've tried.
+// At worst I lose two pieces for a date before one is answered. If just one server is cut off I
+// lose only one, since I don't go back to it. So this is tighter than the next test's bound.
 test "if my server can reach the airline, those that can't don't keep me waiting" (seed: u32) {
   set_time_limit(120s)
   for_scenarios(seed, each(crowds.cut_off, crowds.cut_off_and_busy), scenario => {
     cut_off = scenario.faults.size
-    attempts = 1 + cut_off * (cut_off + 1) / 2
+    attempts = 1 + min(cut_off, 2)
     for at, answer in run(scenario).answers {
       visit = scenario.visits[at]
       if scenario.faults.any(fault => fault.hosts.has(:server(visit.server))) { continue }
