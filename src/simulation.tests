@@ -1,7 +1,10 @@
 import random
+import ./airline
 import ./crowds
 import ./fetches { Registration }
 import ./measures { asks_for, day_count, longest_call, round_length }
+import ./models/hearing { run_with_model }
+import ./models/whereabouts { last_arrival, lost_on_the_way, stays }
 import ./parser
 import ./scenario { Visit }
 import ./schedules { Day }
@@ -681,56 +684,21 @@ fn for_keeping_scenarios(
   }
 }
 
-// A slow model of where a visitor is. They lose the server at `until`.
-data Stay { server: ServerId, from: Millis, until: Millis? }
-
-// Returns the servers that the visitor has reached by a time, if their search goes on that long.
-fn Scenario.stays(self, visit: Visit, by: Millis) -> List<Stay> {
-  var stays = List<Stay>(), server = visit.server, from = visit.arrives
-  while from <= by {
-    moments = [from] + @outages.map(outage => outage.from)
-    until = moments.filter(moment => moment >= from and @is_down(server, moment)).min()
-    stays.push(Stay { server, from, until })
-    from = (until else break) + (@move_time else break)
-    var up = List<ServerId>()
-    for other in 1..=@servers {
-      if not @is_down(other, from) { up.push(other) }
-    }
-
-    server = up.first_where(other => other > server) else up.first() else break
-  }
-
-  stays
-}
-
-// Returns the visit as its last server saw it.
-fn Scenario.last_arrival(self, answer: Answer) -> Visit {
-  visit = @visits[Int(answer.visitor)]
-  stays = @stays(visit, answer.at)
-  Visit { ..visit, server: stays[stays.size - 1].server, arrives: stays[stays.size - 1].from }
-}
-
-// Returns when the visitor lost their last server, if their search then ended during a move.
-fn Scenario.lost_on_the_way(self, answer: Answer) -> Millis? {
-  lost = try @stays(@visits[Int(answer.visitor)], answer.at).last()?.until
-  if @move_time is not none and lost <= answer.at { lost } else { none }
-}
-
 test "I move just as the model does, and am turned away only if no server is up" (seed: u32) {
   for_scenarios(seed, crowds.moving, scenario => {
     played = run(scenario)
     move_time = scenario.move_time else panic("these visitors move")
     for at, answer in played.answers {
       visit = scenario.visits[at]
-      stays = scenario.stays(visit, answer.at)
-      expect played.paths[at] == stays.map(stay => stay.server)
+      visited = stays(scenario, visit, answer.at)
+      expect played.paths[at] == visited.map(stay => stay.server)
       expect answer.outcome is not :server_quit | :server_crashed
 
       if answer.outcome is :server_down {
         for server in 1..=scenario.servers { expect scenario.is_down(server, answer.at) }
       }
 
-      lost = scenario.lost_on_the_way(answer) else continue
+      lost = lost_on_the_way(scenario, answer) else continue
       expect answer.at <= lost + move_time and answer.entries.is_empty()
       expect (answer.outcome is :server_down) == (answer.at == lost + move_time)
     }
@@ -777,7 +745,7 @@ test "nothing is done for me in my deadline's millisecond, or after it" (seed: u
 
     for id, call in played.calls {
       expect scenario.visits.any(
-        visit => scenario.stays(visit, call.piece.started).last()?.server == id.owner
+        visit => stays(scenario, visit, call.piece.started).last()?.server == id.owner
           and visit.request.query == call.piece.query
           and visit.arrives <= call.piece.started < visit.request.deadline
           and call.piece.days.any(day => asks_for(visit, day))
@@ -816,7 +784,7 @@ test "whatever fails, a piece is never canceled while a registered visitor waits
       :canceled(at) = played.calls[id].fate else continue
       for (visitor, moves) in visitors {
         if played.answers[Int(visitor)].at <= at { continue }
-        stay = scenario.stays(scenario.visits[Int(visitor)], at)[moves]
+        stay = stays(scenario, scenario.visits[Int(visitor)], at)[moves]
         expect scenario.move_time is not none and stay.until is some(lost) and lost <= at
       }
     }
@@ -838,8 +806,8 @@ test "I get the dates of an answered call that I registered for, one delay later
   for_scenarios(seed, each(crowds.stormy, crowds.lagging, crowds.moving), scenario => {
     (played, registered) = run_with_registrations(scenario)
     for at, answer in played.answers {
-      visit = scenario.last_arrival(answer)
-      lost = scenario.lost_on_the_way(answer)
+      visit = last_arrival(scenario, answer)
+      lost = lost_on_the_way(scenario, answer)
 
       // The time by which each date has to have come.
       var due = Map<Int, Millis>()
@@ -883,7 +851,7 @@ test "other visitors leaving never makes me wait for a second call" (seed: u32) 
 test "once the faults are over, everyone who's still waiting gets an answer" (seed: u32) {
   for_scenarios(seed, each(crowds.stormy, crowds.moving), scenario => {
     for answer in run(scenario).answers {
-      visit = scenario.last_arrival(answer)
+      visit = last_arrival(scenario, answer)
       expect answer.at < crowds.calm_from + 15_000
       match answer.outcome {
         :complete => {}
@@ -947,7 +915,7 @@ fn Run.follows_two_losses(self, scenario: Scenario, piece: Piece) -> Bool {
   scenario.visits.any(
     visit => visit.request.query == piece.query
       and piece.started <= @answers[Int(visit.request.visitor)].at
-      and scenario.stays(visit, piece.started).last()?.server == piece.id.owner
+      and stays(scenario, visit, piece.started).last()?.server == piece.id.owner
       and piece.days.any(
         day => asks_for(visit, day)
           and others.count(call => call.piece.days.has(day) and scenario.could_lose(visit, call))
@@ -992,56 +960,6 @@ test "a scenario always plays the same way" (seed: u32) {
   })
 }
 
-// A slow model of what a server knows: all that has reached it since it started, in order.
-data Heard { results: List<Results> = [], changes: List<Change> = [] }
-
-fn Heard.rules_out(self, piece: Piece) -> Bool {
-  @changes.any(change => change.route == piece.query.route and piece.started < change.at)
-}
-
-// Returns the call that an arriving visitor should take a date from.
-fn Heard.source(self, visit: Visit, day: Day, keep: Millis) -> PieceId? {
-  usable = @results
-    .map(results => results.piece)
-    .filter(
-      piece => piece.query == visit.request.query
-        and piece.days.has(day)
-        and visit.arrives - piece.started < keep
-        and piece.started >= visit.request.fresh_since
-        and not @rules_out(piece)
-    )
-  usable.first_where(piece => usable.all(other => other.started <= piece.started))?.id
-}
-
-// Plays a scenario, and also returns what each visitor's server had heard when they arrived. After
-// a move, that's the new server's results, and the changes that any of theirs had heard.
-fn run_with_model(scenario: Scenario) -> (Run, List<Heard>) {
-  var heard = List.filled(scenario.servers, Heard {})
-  var on_arrival = List.filled(scenario.visits.size, Heard {})
-  played = run_watching(scenario, step => match step.event {
-    :stop(outage) => heard[outage.server - 1] = Heard {}
-    :arrive(visitor) => on_arrival[Int(visitor)] = heard[scenario.visits[Int(visitor)].server - 1]
-    :finish_move(visitor) if not step.has_ended(visitor) => {
-      stays = scenario.stays(scenario.visits[Int(visitor)], step.at)
-      stay = stays[stays.size - 1]
-      if stay.from == step.at {
-        on_arrival[Int(visitor)].results = heard[stay.server - 1].results
-        on_arrival[Int(visitor)].changes += heard[stay.server - 1].changes
-      }
-    }
-    :deliver(id, input) if not scenario.is_down(id, step.at) => match input {
-      :change(change) => heard[id - 1].changes.push(change)
-      :message(_, :results(results)) => heard[id - 1].results.push(results)
-      :reply(results) if results.piece.id.boot == step.boot(id) =>
-        heard[id - 1].results.push(results)
-      else => {}
-    }
-    else => {}
-  })
-
-  (played, on_arrival)
-}
-
 test "I take just what my server keeps for me, and nothing from before a change it knew" (
   seed: u32,
 ) {
@@ -1049,7 +967,7 @@ test "I take just what my server keeps for me, and nothing from before a change 
   for_keeping_scenarios(seed, make, scenario => {
     (played, on_arrival) = run_with_model(scenario)
     for at, answer in played.answers {
-      (visit, heard) = (scenario.last_arrival(answer), on_arrival[at])
+      (visit, heard) = (last_arrival(scenario, answer), on_arrival[at])
       if visit.arrives == visit.request.deadline {
         expect answer.outcome is :timed_out | :left and answer.entries.is_empty()
         continue
@@ -1065,7 +983,7 @@ test "I take just what my server keeps for me, and nothing from before a change 
       }
 
       if answer.outcome is not :complete | :timed_out { continue }
-      if scenario.lost_on_the_way(answer) is not none { continue }
+      if lost_on_the_way(scenario, answer) is not none { continue }
       taken = answer.entries.filter(entry => entry.was_kept)
       expect taken.map(entry => (entry.schedule.day, entry.source)) == kept
       expect not answer.entries.any(entry => heard.rules_out(played.calls[entry.source].piece))
@@ -1113,7 +1031,7 @@ test "on a healthy network, no restart gets me a fare from before a change" (see
     played = run(scenario)
     for at, answer in played.answers {
       visit = scenario.visits[at]
-      for stay in scenario.stays(visit, answer.at) {
+      for stay in stays(scenario, visit, answer.at) {
         heard_before = stay.from - scenario.delay.longest
         if scenario.is_down(stay.server, stay.from) { continue }
         if scenario.restarts(stay.server).any(back => heard_before <= back <= stay.from) {
@@ -1188,7 +1106,7 @@ test "after a crash or a quit, my dates are called for within one more round" (s
     outage = scenario.outages[0]
     known = known_lost_by(scenario, played, outage)
     for answer in played.answers {
-      visit = scenario.last_arrival(answer)
+      visit = last_arrival(scenario, answer)
       if visit.server == outage.server and scenario.is_down(visit.server, answer.at) { continue }
       expect answer.outcome is :complete
 
@@ -1332,9 +1250,9 @@ test "if my server can reach the airline, I wait on two of the others' pieces at
     (played, subscribed) = run_with_subscriptions(scenario)
     limit = round_length(scenario) + 2 * scenario.longest_loss() + longest_call(scenario)
     for at, answer in played.answers {
-      visit = scenario.last_arrival(answer)
+      visit = last_arrival(scenario, answer)
       if not scenario.can_reach_airline(visit.server) { continue }
-      expect (scenario.lost_on_the_way(answer) else answer.at) - visit.arrives <= limit
+      expect (lost_on_the_way(scenario, answer) else answer.at) - visit.arrives <= limit
 
       // A subscription doesn't say which dates it's for, so this is exact only for a single date.
       pieces = subscribed.get((answer.visitor, played.paths[at].size - 1)) else continue
