@@ -348,3 +348,24 @@ pub fn with_keep_and_changes(edit rng: random.Rng, take scenario: Scenario) -> S
 
   scenario
 }
+
+// Checks ten scenarios from `make`, and three with results kept or changes to fares.
+pub fn for_scenarios(seed: u32, make: fn(edit random.Rng) -> Scenario, check: fn(Scenario)) {
+  var rng = random.new(seed)
+  for _ in 0..10 { check(make(edit rng)) }
+  for_keeping_scenarios(seed, make, count: 3, check)
+}
+
+// Checks scenarios from `make`, each with results kept or changes to fares.
+pub fn for_keeping_scenarios(
+  seed: u32,
+  make: fn(edit random.Rng) -> Scenario,
+  count: Int = 10,
+  check: fn(Scenario),
+) {
+  var rng = random.new(seed)
+  for _ in 0..count {
+    scenario = make(edit rng)
+    check(with_keep_and_changes(edit rng, scenario))
+  }
+}

@@ -18,3 +18,10 @@ pub fn round_length(scenario: Scenario) -> Millis {
 pub fn longest_call(scenario: Scenario) -> Millis {
   scenario.call_time.longest + 2 * scenario.delay.longest
 }
+
+// Whether the fares of the visitor's route changed after this time, and before they arrived.
+pub fn has_change_between(scenario: Scenario, started: Millis, visit: Visit) -> Bool {
+  scenario.changes.any(
+    change => change.route == visit.request.query.route and started < change.at < visit.arrives
+  )
+}

@@ -1,13 +1,5 @@
-import random
-import ./airline
-import ./crowds
-import ./fetches { Registration }
-import ./measures { asks_for, day_count, longest_call, round_length }
-import ./models/hearing { run_with_model }
-import ./models/whereabouts { last_arrival, lost_on_the_way, stays }
 import ./parser
-import ./scenario { Visit }
-import ./schedules { Day }
+import ./random_checks/extra_calls { crossings }
 
 // An event that's about to happen, and what a test may ask about the run so far.
 pub type Step { pub at: Millis, pub event: read Event, world: read World }
@@ -213,7 +205,7 @@ test "a subscription that crosses a cancellation can make a healthy run cost an 
   played = run(scenario)
   expect played.outcomes().all(outcome => outcome is :complete)
   expect played.owners() == [1, 2, 2, 1, 1]
-  expect played.crossings(scenario) == 1
+  expect crossings(played, scenario) == 1
 }
 
 test "a reply that comes after its call was given up is still used" {
@@ -661,611 +653,4 @@ test "a quitting server cancels a call whose only visitor had moved to it" {
   ])
   expect played.calls.value_at(0).fate == :canceled(1500)
   expect played.paths[1] == [3, 1, 2]
-}
-
-// The tests below check the rules in NOTES.md on random scenarios, from outside the servers.
-
-fn for_scenarios(seed: u32, make: fn(edit random.Rng) -> Scenario, check: fn(Scenario)) {
-  var rng = random.new(seed)
-  for _ in 0..10 { check(make(edit rng)) }
-  for_keeping_scenarios(seed, make, count: 3, check)
-}
-
-fn for_keeping_scenarios(
-  seed: u32,
-  make: fn(edit random.Rng) -> Scenario,
-  count: Int = 10,
-  check: fn(Scenario),
-) {
-  var rng = random.new(seed)
-  for _ in 0..count {
-    scenario = make(edit rng)
-    check(crowds.with_keep_and_changes(edit rng, scenario))
-  }
-}
-
-test "I move just as the model does, and am turned away only if no server is up" (seed: u32) {
-  for_scenarios(seed, crowds.moving, scenario => {
-    played = run(scenario)
-    move_time = scenario.move_time else panic("these visitors move")
-    for at, answer in played.answers {
-      visit = scenario.visits[at]
-      visited = stays(scenario, visit, answer.at)
-      expect played.paths[at] == visited.map(stay => stay.server)
-      expect answer.outcome is not :server_quit | :server_crashed
-
-      if answer.outcome is :server_down {
-        for server in 1..=scenario.servers { expect scenario.is_down(server, answer.at) }
-      }
-
-      lost = lost_on_the_way(scenario, answer) else continue
-      expect answer.at <= lost + move_time and answer.entries.is_empty()
-      expect (answer.outcome is :server_down) == (answer.at == lost + move_time)
-    }
-  })
-}
-
-test "whatever fails, each line of an answer is right, fresh and there once" (seed: u32) {
-  for_scenarios(seed, each(crowds.stormy, crowds.lagging, crowds.moving), scenario => {
-    played = run(scenario)
-    for at, answer in played.answers {
-      visit = scenario.visits[at]
-      request = visit.request
-      expect answer.visitor == request.visitor
-      expect visit.arrives <= answer.at <= min(request.deadline, visit.leaves else request.deadline)
-
-      expect (answer.entries.size == day_count(visit)) == (answer.outcome is :complete)
-      expect Set.of(answer.entries.map(entry => entry.schedule.day)).size == answer.entries.size
-      for entry in answer.entries {
-        schedule = entry.schedule
-        expect asks_for(visit, schedule.day)
-        expect schedule == airline.schedule(request.query, schedule.day, schedule.read_at)
-        expect request.fresh_since <= schedule.read_at <= answer.at
-
-        call = played.calls[entry.source]
-        expect call.piece.query == request.query and call.piece.days.has(schedule.day)
-        expect call.fate is not :unanswered
-      }
-    }
-  })
-}
-
-test "nothing is done for me in my deadline's millisecond, or after it" (seed: u32) {
-  for_scenarios(seed, each(crowds.last_moment, crowds.stormy, crowds.moving), scenario => {
-    played = run(scenario)
-    for at, answer in played.answers {
-      visit = scenario.visits[at]
-      if answer.outcome is :complete { expect answer.at < visit.request.deadline }
-      for entry in answer.entries {
-        if played.calls[entry.source].fate is :answered(replied) {
-          expect replied < visit.request.deadline
-        }
-      }
-    }
-
-    for id, call in played.calls {
-      expect scenario.visits.any(
-        visit => stays(scenario, visit, call.piece.started).last()?.server == id.owner
-          and visit.request.query == call.piece.query
-          and visit.arrives <= call.piece.started < visit.request.deadline
-          and call.piece.days.any(day => asks_for(visit, day))
-      )
-    }
-  })
-}
-
-// Returns the visitors that an event shows to be registered for a piece.
-fn registrations_shown(event: Event) -> (PieceId, Map<VisitorId, Registration>)? {
-  :deliver(_, :message(_, message)) = event else return none
-  match message {
-    :subscribe(id, visitors) => (id, visitors)
-    :notice(fetch, _) => (fetch.piece.id, fetch.registered)
-    else => none
-  }
-}
-
-// Plays a scenario, and also returns the visitors who were seen to register for each piece, with
-// how often they had moved.
-fn run_with_registrations(scenario: Scenario) -> (Run, Map<PieceId, Set<(VisitorId, Int)>>) {
-  var registered = Map<PieceId, Set<(VisitorId, Int)>>()
-  played = run_watching(scenario, step => {
-    if registrations_shown(step.event) is some((id, visitors)) and step.fate(id) is :unanswered {
-      registered.get_or_insert(id, Set()).extend(visitors.map((who, given) => (who, given.moves)))
-    }
-  })
-
-  (played, registered)
-}
-
-test "whatever fails, a piece is never canceled while a registered visitor waits" (seed: u32) {
-  for_scenarios(seed, each(crowds.stormy, crowds.lagging, crowds.moving), scenario => {
-    (played, registered) = run_with_registrations(scenario)
-    for id, visitors in registered {
-      :canceled(at) = played.calls[id].fate else continue
-      for (visitor, moves) in visitors {
-        if played.answers[Int(visitor)].at <= at { continue }
-        stay = stays(scenario, scenario.visits[Int(visitor)], at)[moves]
-        expect scenario.move_time is not none and stay.until is some(lost) and lost <= at
-      }
-    }
-  })
-}
-
-// Returns when a message between two servers has certainly arrived, or none if their link is
-// faulty.
-fn arrives_by(scenario: Scenario, sender: ServerId, receiver: ServerId, sent: Millis) -> Millis? {
-  if sender == receiver { return sent }
-  is_faulty = scenario.faults.any(
-    fault => (fault.loss > 0 or fault.lag > 0)
-      and fault.applies(:server(sender), :server(receiver), sent)
-  )
-  if is_faulty { none } else { sent + scenario.delay.longest }
-}
-
-test "I get the dates of an answered call that I registered for, one delay later" (seed: u32) {
-  for_scenarios(seed, each(crowds.stormy, crowds.lagging, crowds.moving), scenario => {
-    (played, registered) = run_with_registrations(scenario)
-    for at, answer in played.answers {
-      visit = last_arrival(scenario, answer)
-      lost = lost_on_the_way(scenario, answer)
-
-      // The time by which each date has to have come.
-      var due = Map<Int, Millis>()
-      for id, visitors in registered {
-        call = played.calls[id]
-        :answered(replied) = call.fate else continue
-        if not visitors.has((answer.visitor, played.paths[at].size - 1)) { continue }
-        limit = arrives_by(scenario, id.owner, visit.server, replied) else continue
-        if lost is some(moving_from) and moving_from <= limit { continue }
-        for day in call.piece.days {
-          if asks_for(visit, day) { due[day] = min(limit, due.get(day) else limit) }
-        }
-      }
-
-      if due.size == day_count(visit) { expect due.any((_, limit) => answer.at <= limit) }
-
-      if answer.outcome is not :complete | :timed_out or lost is not none { continue }
-      for day, limit in due {
-        if answer.at <= limit { continue }
-        expect answer.entries.any(
-          entry => entry.schedule.day == day and entry.schedule.read_at <= limit
-        )
-      }
-    }
-  })
-}
-
-// A canceled piece would cost its visitors a second call's time, which this bound leaves no room
-// for.
-test "other visitors leaving never makes me wait for a second call" (seed: u32) {
-  for_scenarios(seed, crowds.impatient, scenario => {
-    delay = scenario.delay.longest
-    round = round_length(scenario)
-    for at, answer in run(scenario).answers {
-      waited = answer.at - scenario.visits[at].arrives
-      expect waited <= scenario.call_time.longest + 3 * round + 5 * delay
-    }
-  })
-}
-
-test "once the faults are over, everyone who's still waiting gets an answer" (seed: u32) {
-  for_scenarios(seed, each(crowds.stormy, crowds.moving), scenario => {
-    for answer in run(scenario).answers {
-      visit = last_arrival(scenario, answer)
-      expect answer.at < crowds.calm_from + 15_000
-      match answer.outcome {
-        :complete => {}
-        :left => expect visit.leaves == answer.at
-        :timed_out => expect visit.request.deadline == answer.at
-        :server_quit | :server_crashed | :server_down =>
-          expect scenario.is_down(visit.server, answer.at)
-      }
-    }
-  })
-}
-
-// A subscription that crosses a cancellation has its dates fetched again, with or without an
-// outage. Returns when the visitor's server heard of each cancellation that theirs may have
-// crossed.
-fn Run.crossed_cancellations(self, visit: Visit, answer: Answer, delay: Millis) -> List<Millis> {
-  @calls.filter_map((id, call) => {
-    :canceled(at) = call.fate else return none
-    could_cross = id.owner != visit.server
-      and visit.arrives - delay <= at < answer.at
-      and call.piece.query == visit.request.query
-      and call.piece.days.any(day => asks_for(visit, day))
-    if could_cross { some(at + delay) } else { none }
-  })
-}
-
-// The most subscriptions that can have crossed a cancellation.
-fn Run.crossings(self, scenario: Scenario) -> Int {
-  scenario.visits.sum(visit => {
-    answer = @answers[Int(visit.request.visitor)]
-    @crossed_cancellations(visit, answer, scenario.delay.longest).size
-  })
-}
-
-// Whether the fares of the visitor's route changed after this time, and before they arrived.
-fn Scenario.has_change_between(self, started: Millis, visit: Visit) -> Bool {
-  @changes.any(
-    change => change.route == visit.request.query.route and started < change.at < visit.arrives
-  )
-}
-
-// Whether the visitor, on a healthy network, could have waited on this call in vain.
-fn Scenario.could_lose(self, visit: Visit, call: Call) -> Bool {
-  delay = @delay.longest
-  call.piece.query == visit.request.query
-    and call.piece.started >= visit.request.fresh_since
-    and match call.fate {
-      :unanswered => true
-      :canceled(at) => visit.arrives <= at + delay
-      :answered(at) => @outages.any(
-        outage => outage.server == call.piece.id.owner and at <= outage.from <= at + 2 * delay
-      )
-    }
-}
-
-// Whether a visitor on the piece's server could have lost two of the others' pieces for one of its
-// dates. That's the one excuse for calling although another server is.
-fn Run.follows_two_losses(self, scenario: Scenario, piece: Piece) -> Bool {
-  others = @calls.values()
-    .filter(call => call.piece.id.owner != piece.id.owner and call.piece.started < piece.started)
-  scenario.visits.any(
-    visit => visit.request.query == piece.query
-      and piece.started <= @answers[Int(visit.request.visitor)].at
-      and stays(scenario, visit, piece.started).last()?.server == piece.id.owner
-      and piece.days.any(
-        day => asks_for(visit, day)
-          and others.count(call => call.piece.days.has(day) and scenario.could_lose(visit, call))
-            >= 2
-      )
-  )
-}
-
-test "when all is well, a date is fetched twice at once only for freshness or after two losses" (
-  seed: u32,
-) {
-  for_scenarios(seed, each(crowds.patient, crowds.distant), scenario => {
-    played = run(scenario)
-    expect played.outcomes().all(outcome => outcome is :complete)
-    expect played.calls.size <= scenario.visits.size + played.crossings(scenario)
-
-    calls = played.calls.values()
-    for position, earlier in calls {
-      :answered(ended) = earlier.fate else continue
-      for later in calls[position + 1..] {
-        if later.piece.query != earlier.piece.query or later.piece.started >= ended { continue }
-        is_elsewhere = later.piece.id.owner != earlier.piece.id.owner
-        if is_elsewhere and played.follows_two_losses(scenario, later.piece) { continue }
-        for day in later.piece.days.filter(each_day => earlier.piece.days.has(each_day)) {
-          expect scenario.visits.any(
-            visit => visit.server == later.piece.id.owner
-              and visit.arrives <= later.piece.started
-              and visit.request.query == later.piece.query
-              and asks_for(visit, day)
-              and (visit.request.fresh_since > earlier.piece.started
-                or scenario.has_change_between(earlier.piece.started, visit))
-          )
-        }
-      }
-    }
-  })
-}
-
-test "a scenario always plays the same way" (seed: u32) {
-  for_scenarios(seed, each(crowds.stormy, crowds.moving), scenario => {
-    expect run(scenario) == run(scenario)
-  })
-}
-
-test "I take just what my server keeps for me, and nothing from before a change it knew" (
-  seed: u32,
-) {
-  make = each(crowds.impatient, crowds.stormy, crowds.lagging, crowds.moving)
-  for_keeping_scenarios(seed, make, scenario => {
-    (played, on_arrival) = run_with_model(scenario)
-    for at, answer in played.answers {
-      (visit, heard) = (last_arrival(scenario, answer), on_arrival[at])
-      if visit.arrives == visit.request.deadline {
-        expect answer.outcome is :timed_out | :left and answer.entries.is_empty()
-        continue
-      }
-
-      var kept = List<(Day, PieceId)>()
-      for day in visit.request.dates.first..=visit.request.dates.last {
-        if heard.source(visit, day, scenario.keep) is some(id) { kept.push((day, id)) }
-      }
-
-      if kept.size == day_count(visit) {
-        expect (answer.outcome, answer.at) == (:complete, visit.arrives)
-      }
-
-      if answer.outcome is not :complete | :timed_out { continue }
-      if lost_on_the_way(scenario, answer) is not none { continue }
-      taken = answer.entries.filter(entry => entry.was_kept)
-      expect taken.map(entry => (entry.schedule.day, entry.source)) == kept
-      expect not answer.entries.any(entry => heard.rules_out(played.calls[entry.source].piece))
-    }
-  })
-}
-
-test "on a healthy network, replies and changes count everywhere one delay later" (seed: u32) {
-  for_keeping_scenarios(seed, each(crowds.patient, crowds.impatient), scenario => {
-    played = run(scenario)
-    for at, answer in played.answers {
-      visit = scenario.visits[at]
-      heard_before = visit.arrives - scenario.delay.longest
-      for entry in answer.entries {
-        started = played.calls[entry.source].piece.started
-        expect not scenario.changes.any(
-          change => change.route == visit.request.query.route and started < change.at < heard_before
-        )
-
-        for _, call in played.calls {
-          :answered(replied) = call.fate else continue
-          piece = call.piece
-          is_usable = piece.query == visit.request.query
-            and piece.days.has(entry.schedule.day)
-            and visit.arrives - piece.started < scenario.keep
-            and piece.started >= visit.request.fresh_since
-            and not scenario.has_change_between(piece.started, visit)
-          if is_usable and replied < heard_before {
-            expect entry.was_kept and started >= piece.started
-          }
-        }
-      }
-    }
-  })
-}
-
-// Returns the times at which the server comes back.
-fn Scenario.restarts(self, server: ServerId) -> Set<Millis> {
-  ends = @outages.filter_map(outage => if outage.server == server { outage.until } else { none })
-  Set.of(ends.filter(end => not @is_down(server, end)))
-}
-
-test "on a healthy network, no restart gets me a fare from before a change" (seed: u32) {
-  for_keeping_scenarios(seed, crowds.restarting, scenario => {
-    played = run(scenario)
-    for at, answer in played.answers {
-      visit = scenario.visits[at]
-      for stay in stays(scenario, visit, answer.at) {
-        heard_before = stay.from - scenario.delay.longest
-        if scenario.is_down(stay.server, stay.from) { continue }
-        if scenario.restarts(stay.server).any(back => heard_before <= back <= stay.from) {
-          continue
-        }
-
-        for change in scenario.changes {
-          if change.route != visit.request.query.route or change.at >= heard_before { continue }
-          expect answer.entries.all(entry => played.calls[entry.source].piece.started >= change.at)
-        }
-      }
-    }
-  })
-}
-
-test "a server is sent every change, and each route's latest again as it comes back" (seed: u32) {
-  for_keeping_scenarios(seed, crowds.restarting, scenario => {
-    var expected = List<(Int, Text, Millis)>(), sent = List<(Int, Text, Millis)>()
-    for server in 1..=scenario.servers {
-      for change in scenario.changes { expected.push((server, change.route, change.at)) }
-      for back in scenario.restarts(server) {
-        for route in Set.of(scenario.changes.map(change => change.route)) {
-          earlier = scenario.changes.filter(change => change.route == route and change.at < back)
-          expected.push((server, route, earlier.map(change => change.at).max() else continue))
-        }
-      }
-    }
-
-    _ = run_watching(scenario, step => {
-      if step.event is :deliver(id, :change(change)) { sent.push((id, change.route, change.at)) }
-    })
-
-    expect sent.sorted() == expected.sorted()
-  })
-}
-
-// The tests below bound what a takeover costs. They work their limits out from README.md, and not
-// from the servers' own.
-
-// When every waiting server knows that it's no use waiting for the server that stopped.
-fn known_lost_by(scenario: Scenario, played: Run, outage: Outage) -> Millis {
-  delay = scenario.delay.longest
-
-  // A server that quits has nothing to hand over of a piece that it has just finished, although a
-  // subscription may still be on its way.
-  has_just_finished = played.calls.any(
-    (id, call) => id.owner == outage.server
-      and call.fate is :answered(at)
-      and outage.from - 2 * delay <= at <= outage.from
-  )
-  if not outage.is_crash and not has_just_finished { return outage.from + delay }
-
-  // Its last notice arrives, three more are missed, and the next pulse finds that out. A finished
-  // piece's results are also given a round trip.
-  silence = max(3 * 250 + delay, if has_just_finished { 2 * delay } else { 0 })
-  outage.from + delay + silence + 250
-}
-
-// Whether a call that could give the visitor this date was out by that time, and wasn't lost.
-fn Run.has_called_for(self, visit: Visit, day: Day, by: Millis) -> Bool {
-  @calls.any(
-    (_, call) => call.fate is not :unanswered
-      and call.piece.query == visit.request.query
-      and call.piece.days.has(day)
-      and visit.request.fresh_since <= call.piece.started <= by
-  )
-}
-
-test "after a crash or a quit, my dates are called for within one more round" (seed: u32) {
-  for_scenarios(seed, each(crowds.one_outage, crowds.one_outage_and_moves), scenario => {
-    played = run(scenario)
-    outage = scenario.outages[0]
-    known = known_lost_by(scenario, played, outage)
-    for answer in played.answers {
-      visit = last_arrival(scenario, answer)
-      if visit.server == outage.server and scenario.is_down(visit.server, answer.at) { continue }
-      expect answer.outcome is :complete
-
-      crossed = played.crossed_cancellations(visit, answer, scenario.delay.longest).max()
-      called_by = max(max(visit.arrives, known), crossed else known) + round_length(scenario)
-      for entry in answer.entries {
-        expect played.has_called_for(visit, entry.schedule.day, called_by)
-      }
-
-      // The call, its reply and the results each take one delay.
-      expect answer.at <= called_by + scenario.call_time.longest + 3 * scenario.delay.longest
-    }
-  })
-}
-
-// A second server calls again only after two losses, or if the first heir's call ended before it
-// could join, since a takeover doesn't look at kept results.
-test "only a lost piece is taken over, and by one server at a time" (seed: u32) {
-  for_scenarios(seed, each(crowds.one_outage, crowds.one_outage_and_moves), scenario => {
-    played = run(scenario)
-    outage = scenario.outages[0]
-    var heir_ended = Map<PieceId, Millis>()
-    for _, call in played.calls {
-      id = call.piece.replaces else continue
-      lost = played.calls[id]
-      expect call.piece.days == lost.piece.days
-
-      // To a server that was down as a piece ended, its owner seems to have fallen silent.
-      missed_its_end = call.piece.id.owner == outage.server
-        and lost.fate is :answered(at) | :canceled(at)
-        and outage.until is some(back)
-        and outage.from - scenario.delay.longest <= at < back
-      if missed_its_end { continue }
-
-      expect id.owner == outage.server and lost.fate is :unanswered
-      expect lost.piece.started < outage.from <= call.piece.started
-      if heir_ended.get(id) is some(ended) {
-        expect ended <= call.piece.started or played.follows_two_losses(scenario, call.piece)
-      }
-
-      heir_ended[id] = match call.fate {
-        :answered(at) | :canceled(at) => at
-        :unanswered => panic("an heir's call ends, since only one server stops")
-      }
-    }
-  })
-}
-
-test "until a second loss, each call that an outage cuts off costs at most one more" (seed: u32) {
-  for_scenarios(seed, crowds.stopping_midway, scenario => {
-    played = run(scenario)
-    cut_off = played.calls.count(
-      (id, call) => call.fate is not :answered(_)
-        and scenario.outages.any(outage => outage.server == id.owner)
-    )
-    var taken_over = Set<PieceId>(), excused = 0
-    for _, call in played.calls {
-      is_first_heir = taken_over.add(call.piece.replaces else continue)
-      if not is_first_heir and played.follows_two_losses(scenario, call.piece) { excused += 1 }
-    }
-
-    without_outages = run(Scenario { ..scenario, outages: [] }).calls.size
-    expect played.calls.size <= without_outages + cut_off + excused
-    for at, answer in played.answers {
-      expect answer.outcome is :complete or scenario.is_down(scenario.visits[at].server, answer.at)
-    }
-  })
-}
-
-test "a server that got no reply tries again only once the others have had a turn" (seed: u32) {
-  set_time_limit(120s)
-  for_scenarios(seed, each(crowds.cut_off, crowds.lagging), scenario => {
-    played = run(scenario)
-    for id, call in played.calls {
-      lost = call.piece.replaces else continue
-      if lost.owner != id.owner { continue }
-      overdue = played.calls[lost].piece.started + longest_call(scenario)
-      expect call.piece.started > overdue + round_length(scenario)
-    }
-  })
-}
-
-// At worst I lose two pieces for a date before one is answered. If just one server is cut off I
-// lose only one, since I don't go back to it. So this is tighter than the next test's bound.
-test "if my server can reach the airline, those that can't don't keep me waiting" (seed: u32) {
-  set_time_limit(120s)
-  for_scenarios(seed, each(crowds.cut_off, crowds.cut_off_and_busy), scenario => {
-    cut_off = scenario.faults.size
-    attempts = 1 + min(cut_off, 2)
-    for at, answer in run(scenario).answers {
-      visit = scenario.visits[at]
-      if scenario.faults.any(fault => fault.hosts.has(:server(visit.server))) { continue }
-
-      // A piece is given up on its owner's turn, and taken over on another's.
-      limit =
-        attempts * (longest_call(scenario) + 2 * round_length(scenario)) + round_length(scenario)
-      expect answer.at - visit.arrives <= limit
-      expect answer.outcome is :complete or answer.at == visit.request.deadline
-    }
-  })
-}
-
-fn Scenario.can_reach_airline(self, server: ServerId) -> Bool {
-  not @faults.any(
-    fault => (fault.loss > 0 or fault.lag > 0)
-      and fault.hosts.all(host => host == :airline or host == :server(server))
-  )
-}
-
-// The longest wait on another server's piece that's then lost. It's answered or given up, the last
-// news of it arrives, nothing more comes, and a pulse and then a turn find that out.
-fn Scenario.longest_loss(self) -> Millis {
-  delay = @delay.longest
-  lag = @faults.map(fault => fault.lag).max() else 0
-  longest_call(self)
-    + round_length(self)
-    + lag
-    + delay
-    + max(3 * 250 + delay, 2 * delay)
-    + 250
-    + round_length(self)
-}
-
-// Plays a scenario, and also returns the other servers' pieces that each visitor was seen to
-// subscribe to, by how often they had moved.
-fn run_with_subscriptions(scenario: Scenario) -> (Run, Map<(VisitorId, Int), Set<PieceId>>) {
-  var subscribed = Map<(VisitorId, Int), Set<PieceId>>()
-  played = run_watching(scenario, step => {
-    :deliver(_, :message(_, :subscribe(id, visitors))) = step.event else return
-    for visitor, given in visitors {
-      subscribed.get_or_insert((visitor, given.moves), Set()).add(id)
-    }
-  })
-
-  (played, subscribed)
-}
-
-test "if my server can reach the airline, I wait on two of the others' pieces at most" (seed: u32) {
-  set_time_limit(120s)
-  for_scenarios(seed, each(crowds.troubled, crowds.moving), scenario => {
-    (played, subscribed) = run_with_subscriptions(scenario)
-    limit = round_length(scenario) + 2 * scenario.longest_loss() + longest_call(scenario)
-    for at, answer in played.answers {
-      visit = last_arrival(scenario, answer)
-      if not scenario.can_reach_airline(visit.server) { continue }
-      expect (lost_on_the_way(scenario, answer) else answer.at) - visit.arrives <= limit
-
-      // A subscription doesn't say which dates it's for, so this is exact only for a single date.
-      pieces = subscribed.get((answer.visitor, played.paths[at].size - 1)) else continue
-      expect pieces.size <= 2 * day_count(visit)
-    }
-  })
-}
-
-test "if my server can't reach the airline, another's calls still answer me" (seed: u32) {
-  set_time_limit(120s)
-  for_scenarios(seed, crowds.cut_off_until_helped, scenario => {
-    for at, answer in run(scenario).answers {
-      expect scenario.can_reach_airline(scenario.visits[at].server) or answer.outcome is :complete
-    }
-  })
 }
