@@ -15,7 +15,7 @@ import ./history { explains, has_arrived, has_received }
 import ./node { Node }
 import ./protocol { Action, Answer, Input, Message, Outcome, Status, Timer, pulse_interval }
 import ./schedules { Day, Millis, Piece, PieceId, Query, Request, Results, ServerId, VisitorId }
-import ./search { Entry, Search, usable_entry }
+import ./search { Entry, Loss, Search, usable_entry }
 import ./shelf { Shelf, is_young, retains }
 
 // The latest news of a piece, which may be this server's own.
@@ -342,9 +342,7 @@ fn Desk.join_known_pieces(edit self, edit node: Node, visitor: VisitorId) {
   var joined = List<PieceId>()
   if not search.has_gaps() { return }
   for id, sighting in @board {
-    piece = sighting.fetch.piece
-    is_trusted = id.owner == node.id or search.trusts(piece)
-    if is_trusted and sighting.is_joinable(node) and search.join(piece) {
+    if sighting.is_joinable(node) and search.join(sighting.fetch.piece) {
       joined.push(id)
       if not search.has_gaps() { break }
     }
@@ -432,18 +430,17 @@ fn Desk.recover(edit self, edit node: Node, id: PieceId, stranded: [VisitorId]) 
   claim @is_explained_by(node.history)
   claim hands_over(old self, old node, self, node)
 
-  has_ended = @board[id].status is :finished | :canceled
+  loss = if @board[id].status is :finished | :canceled { Loss.ended } else { Loss.let_down }
   for visitor in stranded {
     // The proof doesn't need this, but is much quicker with it.
     invariant hands_over(old self, old node, self, node)
 
-    @searches[visitor].release(id)
-    if not has_ended { @searches[visitor].blame_owner(id) }
+    @searches[visitor].lose(id, loss)
     @plan(edit node, visitor)
   }
 
   // The other subscribers of a finished or canceled piece don't need it fetched again.
-  if has_ended { return }
+  if loss is :ended { return }
   lost = @board[id].fetch
   if stranded.any(visitor => @searches[visitor].gaps().has_any(lost.piece.days)) {
     // This server's own visitors register as they join, later in this turn.

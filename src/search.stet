@@ -1,4 +1,6 @@
 // One visitor's search: which piece each date is waiting for, and what has come back so far.
+part search_losses
+
 import ./schedules { Day, Millis, Piece, PieceId, Request, Results, Schedule, ServerId }
 import ./shelf { Kept, Shelf, is_young }
 
@@ -11,9 +13,6 @@ pub data Entry {
 
 pub type Slot = unplanned | awaiting(PieceId) | filled(Entry)
 
-// Once a search has lost this many of other servers' pieces for a date, its own server fetches it.
-const max_losses = 2
-
 // There's one slot for each requested date, so pieces that overlap or arrive twice can't repeat
 // one.
 pub type Search {
@@ -21,9 +20,11 @@ pub type Search {
   pub readonly server: ServerId,  // A visitor who moves begins a new search on their next one.
   pub readonly slots: List<Slot>,
   pub readonly joined: Set<PieceId> = Set(),  // The pieces whose owners should hear when it ends.
-  losses: Map<Day, Int> = Map(),  // How many of other servers' pieces each date has lost.
-  let_down_by: Set<ServerId> = Set(),
-  last_lost: PieceId? = none,
+
+  // These decide which pieces it may wait on, by the rules in search_losses.stet.
+  losses: Map<Day, Int> = Map(),       // How many of other servers' pieces each date has lost.
+  let_down_by: Set<ServerId> = Set(),  // The servers that gave up its pieces, or fell silent.
+  last_let_down: PieceId? = none,      // The latest of those pieces.
 }
   claim @slots.size == @request.dates.last - @request.dates.first + 1
   claim every at, slot in @slots {
@@ -39,6 +40,7 @@ pub type Search {
 pub fn Search.new(take request: Request, server: ServerId) -> Search {
   claim result.request == old request and result.server == server
   claim every day: Day { result.losses_on(day) == 0 }
+  claim result.let_down_by.is_empty()
   claim every slot in result.slots { slot is :unplanned }
 
   day_count = request.dates.last - request.dates.first + 1
@@ -89,14 +91,8 @@ pub fn Search.take_kept(edit self, shelf: Shelf, now: Millis, keep: Millis) {
   }
 }
 
-fn Search.losses_on(self, day: Day) -> Int { @losses.get(day) else 0 }
-
-fn Search.may_wait_on(self, owner: ServerId, day: Day) -> Bool {
-  owner == @server or @losses_on(day) < max_losses
-}
-
-// Waits on the piece for each unplanned date that it has, apart from those that are left to the
-// search's own server. Returns whether there were any.
+// Waits on the piece for each unplanned date that it has, unless the search's losses rule that out.
+// Returns whether there were any.
 pub fn Search.join(edit self, piece: Piece) -> Bool {
   claim @request == old @request and @losses == old @losses
   claim if result { suits(piece, @request) } else { @slots == old @slots }
@@ -104,7 +100,8 @@ pub fn Search.join(edit self, piece: Piece) -> Bool {
     if before is :unplanned
         and suits(piece, @request)
         and piece.days.has(@request.dates.first + at)
-        and (piece.id.owner == @server or @losses_on(@request.dates.first + at) < 2) {
+        and (piece.id.owner == @server
+          or (@losses_on(@request.dates.first + at) < 2 and not @avoids(piece))) {
       result and @slots[at] == :awaiting(piece.id)
     } else {
       @slots[at] == before
@@ -115,7 +112,7 @@ pub fn Search.join(edit self, piece: Piece) -> Bool {
   var has_joined = false
   for at in 0..@slots.size {
     day = @request.dates.first + at
-    if @slots[at] is :unplanned and piece.days.has(day) and @may_wait_on(piece.id.owner, day) {
+    if @slots[at] is :unplanned and piece.days.has(day) and @may_wait_on(piece, day) {
       @slots[at] = :awaiting(piece.id)
       has_joined = true
     }
@@ -123,59 +120,6 @@ pub fn Search.join(edit self, piece: Piece) -> Bool {
 
   if has_joined { @joined.add(piece.id) }
   has_joined
-}
-
-// What a slot's count should be once the piece is lost.
-spec fn Search.losses_without(self, piece: PieceId, at: Int) -> Int {
-  count = @losses_on(@request.dates.first + at)
-  if @slots[at] != :awaiting(piece) { return count }
-  if piece.owner != @server { count + 1 } else if count == 2 { 0 } else { count }
-}
-
-// Stops waiting on a piece that won't be delivered, and counts the loss for each of those dates.
-pub fn Search.release(edit self, piece: PieceId) {
-  claim @request == old @request
-  claim every at, before in old @slots {
-    @slots[at] == if before == :awaiting(piece) { :unplanned } else { before }
-  }
-
-  claim every at, _ in @slots {
-    @losses_on(@request.dates.first + at) == (old self).losses_without(piece, at)
-  }
-
-  for at in 0..@slots.size {
-    invariant every other, _ in @slots {
-      day = @request.dates.first + other
-      @losses_on(day)
-        == if other < at {
-          (old self).losses_without(piece, other)
-        } else {
-          (old self).losses_on(day)
-        }
-    }
-
-    if @slots[at] != :awaiting(piece) { continue }
-    @slots[at] = :unplanned
-    day = @request.dates.first + at
-    if piece.owner != @server {
-      @losses.increment(day)
-    } else if @losses_on(day) == max_losses {
-      // It may be this server that can't reach the airline, so the others get another chance.
-      @losses.swap_remove(day)
-    }
-  }
-}
-
-// Remembers that the piece's owner gave it up or fell silent.
-pub fn Search.blame_owner(edit self, piece: PieceId) {
-  @let_down_by.add(piece.owner)
-  @last_lost = piece
-}
-
-// A server that has let the search down may be unable to reach the airline, so its pieces could
-// keep the search waiting for good. A takeover is different, since those go round the servers.
-pub fn Search.trusts(self, piece: Piece) -> Bool {
-  not @let_down_by.has(piece.id.owner) or piece.replaces == @last_lost
 }
 
 // Takes each missing date from the results, whichever piece it was waiting on.

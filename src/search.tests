@@ -8,7 +8,7 @@ test "a search joins the dates that a piece has, and the rest are its gaps" {
   expect search.gaps().keys() == [1, 2, 5, 6]
   expect search.awaited_pieces().keys() == [piece(1, []).id]
 
-  search.release(piece(1, []).id)
+  search.lose(piece(1, []).id, :ended)
   expect search.gaps().size == 6
 }
 
@@ -41,9 +41,9 @@ fn piece_of(owner: ServerId, serial: Int, days: [Day]) -> Piece {
   Piece { ..piece(serial, days), id: PieceId { owner, boot: 0, serial } }
 }
 
-fn Search.join_and_lose(edit self, lost: Piece) {
+fn Search.join_and_lose(edit self, lost: Piece, loss: Loss = :ended) {
   expect @join(lost)
-  @release(lost.id)
+  @lose(lost.id, loss)
 }
 
 test "only a date that has lost two pieces is left to the search's own server" {
@@ -60,7 +60,7 @@ test "a lost piece counts only for the dates that were waiting on it" {
   var search = Search.new(request(1, 2), server: 1)
   expect search.join(piece_of(2, 1, [1]))
   search.join_and_lose(piece_of(3, 1, [1, 2]))
-  search.release(piece_of(2, 1, [1]).id)
+  search.lose(piece_of(2, 1, [1]).id, :ended)
   expect search.join(piece_of(4, 1, [1, 2]))
   expect not search.has_gaps()
 }
@@ -77,4 +77,24 @@ test "losing my own server's piece starts the count again, but only after a seco
   var search = Search.new(request(1, 1), server: 1)
   for serial, owner in owners { search.join_and_lose(piece_of(owner, serial, [1])) }
   expect search.join(piece_of(3, 1, [1])) == may_join
+}
+
+test "a search avoids a server that let it down, unless that takes over the piece just lost" {
+  lost = piece_of(2, 1, [1])
+  (loss, next, may_join) = each(
+    (Loss.let_down, piece_of(2, 2, [1]), false),
+    (Loss.let_down, Piece { ..piece_of(2, 2, [1]), replaces: piece_of(3, 1, [1]).id }, false),
+    (Loss.let_down, Piece { ..piece_of(2, 2, [1]), replaces: lost.id }, true),
+    (Loss.let_down, piece_of(3, 1, [1]), true),
+    (Loss.ended, piece_of(2, 2, [1]), true),
+  )
+  var search = Search.new(request(1, 1), server: 1)
+  search.join_and_lose(lost, loss)
+  expect search.join(next) == may_join
+}
+
+test "a search never avoids its own server" {
+  var search = Search.new(request(1, 1), server: 1)
+  search.join_and_lose(piece_of(1, 1, [1]), :let_down)
+  expect search.join(piece_of(1, 2, [1]))
 }
