@@ -19,10 +19,11 @@ pub spec fn unsubscribes(actions: [Action], visitor: VisitorId) -> Bool {
 // Whether the server is told that the piece was abandoned, and that the visitor is waiting for it.
 pub spec fn offers(actions: [Action], to: ServerId, id: PieceId, visitor: VisitorId) -> Bool {
   any action in actions {
-    action is :send(receiver, _, :notice(fetch, :abandoned))
+    action is :send(receiver, _, :notice(notice))
       and receiver == to
-      and fetch.piece.id == id
-      and fetch.registered.has(visitor)
+      and notice.piece.id == id
+      and notice.status is :abandoned(registered)
+      and registered.has(visitor)
   }
 }
 

@@ -13,25 +13,32 @@ import ./actions { cancels, cancels_nothing, completes, ends, unsubscribes }
 import ./fetches { Fetch, Fetches, Registration, renewed }
 import ./history { explains, has_arrived, has_received }
 import ./node { Node }
-import ./protocol { Action, Answer, Input, Message, Outcome, Status, Timer, pulse_interval }
+import ./protocol { Action, Answer, Input, Message, Notice, Outcome, Timer, pulse_interval }
 import ./schedules { Day, Millis, Piece, PieceId, Query, Request, Results, ServerId, VisitorId }
 import ./search { Entry, Loss, Search, usable_entry }
 import ./shelf { Shelf, is_young, retains }
 
 // The latest news of a piece, which may be this server's own.
-type Sighting { fetch: Frozen<Fetch>, status: Status, heard_at: Millis }
+type Sighting { notice: Frozen<Notice>, heard_at: Millis }
 
 fn Sighting.is_silent(self, node: Node) -> Bool {
   cluster = node.cluster
-  limit = if @status is :finished { cluster.results_limit() } else { cluster.silence_limit() }
+  limit = if @notice.status is :finished {
+    cluster.results_limit()
+  } else {
+    cluster.silence_limit()
+  }
+
   node.now - @heard_at > limit
 }
 
-fn Sighting.is_joinable(self, node: Node) -> Bool { @status is :underway and not @is_silent(node) }
+fn Sighting.is_joinable(self, node: Node) -> Bool {
+  @notice.status is :underway(_) and not @is_silent(node)
+}
 
 // Whether it's no use waiting for the piece. A finished one's results may still be on their way.
 fn Sighting.is_lost(self, node: Node) -> Bool {
-  @status is :canceled | :abandoned or @is_silent(node)
+  @notice.status is :canceled | :abandoned(_) or @is_silent(node)
 }
 
 // Results are held a little while, for a subscription that's late or whose reply was lost.
@@ -116,7 +123,7 @@ pub fn Desk.end(edit self, edit node: Node, visitor: VisitorId, outcome: Outcome
   for id in search.joined {
     if id.owner == node.id {
       @unregister(edit node, id, visitor, search.request.moves)
-    } else if @board.get(id)?.status == :underway {
+    } else if @board.get(id) is some(sighting) and sighting.notice.status is :underway(_) {
       node.send(id.owner, @query, :unsubscribe(id, visitor, search.request.moves))
     }
   }
@@ -130,7 +137,7 @@ pub fn Desk.receive(edit self, edit node: Node, message: Message) {
   spec spared = match message {
     :subscribe(id, visitors) => Spared.all_but_moved(id, visitors)
     :unsubscribe(_, leaver, moves) => Spared.all_but_withdrawn(leaver, moves)
-    :notice(_, _) | :results(_) => Spared.everyone
+    :notice(_) | :results(_) => Spared.everyone
   }
 
   claim spares(old self, old node, self, node, spared)
@@ -148,9 +155,9 @@ pub fn Desk.receive(edit self, edit node: Node, message: Message) {
   claim if message is :subscribe(id, visitors) { registers(old self, self, id, visitors) }
 
   match message {
-    :notice(fetch, status) => {
-      @note(edit node, fetch, status)
-      if status is :underway { @withdraw_absent_visitors(edit node, fetch) }
+    :notice(notice) => {
+      @note(edit node, notice)
+      @withdraw_absent_visitors(edit node, notice)
     }
     :subscribe(id, visitors) => @accept_subscription(edit node, id, visitors)
     :unsubscribe(id, visitor, moves) => @unregister(edit node, id, visitor, moves)
@@ -221,7 +228,7 @@ pub fn Desk.finish(edit self, edit node: Node, results: Frozen<Results>) {
     subscribers = Set.of(fetch.registered.map((_, registration) => registration.server))
     @share(edit node, results, subscribers)
     told.add_all(subscribers)
-    @announce(edit node, Fetch { piece: fetch.piece, registered: Map() }, :finished)
+    @announce(edit node, Notice { piece: fetch.piece, status: :finished })
   }
 
   @publish(edit node, results, told)
@@ -342,7 +349,7 @@ fn Desk.join_known_pieces(edit self, edit node: Node, visitor: VisitorId) {
   var joined = List<PieceId>()
   if not search.has_gaps() { return }
   for id, sighting in @board {
-    if sighting.is_joinable(node) and search.join(sighting.fetch.piece) {
+    if sighting.is_joinable(node) and search.join(sighting.notice.piece) {
       joined.push(id)
       if not search.has_gaps() { break }
     }
@@ -430,7 +437,7 @@ fn Desk.recover(edit self, edit node: Node, id: PieceId, stranded: [VisitorId]) 
   claim @is_explained_by(node.history)
   claim hands_over(old self, old node, self, node)
 
-  loss = if @board[id].status is :finished | :canceled { Loss.ended } else { Loss.let_down }
+  loss = if @board[id].notice.status is :finished | :canceled { Loss.ended } else { Loss.let_down }
   for visitor in stranded {
     // The proof doesn't need this, but is much quicker with it.
     invariant hands_over(old self, old node, self, node)
@@ -440,11 +447,11 @@ fn Desk.recover(edit self, edit node: Node, id: PieceId, stranded: [VisitorId]) 
   }
 
   // The other subscribers of a finished or canceled piece don't need it fetched again.
-  if loss is :ended { return }
-  lost = @board[id].fetch
+  lost = @board[id].notice
+  (:underway(registered) | :abandoned(registered)) = lost.status else return
   if stranded.any(visitor => @searches[visitor].gaps().has_any(lost.piece.days)) {
     // This server's own visitors register as they join, later in this turn.
-    inherited = lost.registered.filter((_, registration) => registration.server != node.id)
+    inherited = registered.filter((_, registration) => registration.server != node.id)
     @start(edit node, lost.piece.days, inherited, replaces: id)
   }
 }
@@ -459,11 +466,10 @@ fn Desk.start(
   claim hands_over(old self, old node, self, node)
 
   piece = Piece { id: node.new_piece_id(), query: @query, days, started: node.now, replaces }
-  fetch = Fetch { piece, registered }
-  node.call(fetch.piece)
+  node.call(piece)
   @book_turn(edit node, node.now + node.cluster.call_timeout())
-  @fetches.open(fetch)
-  @announce(edit node, fetch, :underway)
+  @fetches.open(Fetch { piece, registered })
+  @announce(edit node, Notice { piece, status: :underway(registered) })
 }
 
 fn Desk.abandon(edit self, edit node: Node, id: PieceId) {
@@ -478,7 +484,7 @@ fn Desk.abandon(edit self, edit node: Node, id: PieceId) {
 
   fetch = @fetches.close(id) else panic("only a piece that's underway is abandoned")
   @await_late_reply(edit node, id, fetch.registered)
-  @announce(edit node, fetch, :abandoned)
+  @announce(edit node, Notice { piece: fetch.piece, status: :abandoned(fetch.registered) })
 }
 
 // This sets a timer of its own, since pulsing until a far deadline for a lost reply would be slow.
@@ -513,32 +519,33 @@ fn Desk.forget(edit self, id: PieceId, now: Millis) {
   if @overdue.get(id) is some(call) and call.until <= now { @overdue.swap_remove(id) }
 }
 
-fn Desk.announce(edit self, edit node: Node, take fetch: Fetch, status: Status) {
+fn Desk.announce(edit self, edit node: Node, take notice: Notice) {
   claim cancels_nothing(old node.outbox, node.outbox)
-  claim if status is :abandoned {
-    every visitor, _ in fetch.registered { node.offers_to_all(fetch.piece.id, visitor) }
+  claim if notice.status is :abandoned(registered) {
+    every visitor, _ in registered { node.offers_to_all(notice.piece.id, visitor) }
   }
 
-  frozen = Frozen.of(fetch)
-  node.broadcast(@query, :notice(frozen, status))
-  @note(edit node, frozen, status)
+  frozen = Frozen.of(notice)
+  node.broadcast(@query, :notice(frozen))
+  @note(edit node, frozen)
 }
 
-fn Desk.note(edit self, edit node: Node, fetch: Frozen<Fetch>, status: Status) {
-  id = fetch.piece.id
+fn Desk.note(edit self, edit node: Node, notice: Frozen<Notice>) {
+  id = notice.piece.id
 
   // A notice that was overtaken mustn't bring a piece back.
-  if @board.get(id) is some(known) and known.status is not :underway { return }
-  @board[id] = Sighting { fetch, status, heard_at: node.now }
+  if @board.get(id) is some(known) and known.notice.status is not :underway(_) { return }
+  @board[id] = Sighting { notice, heard_at: node.now }
   if @board[id].is_lost(node) { @book_turn(edit node, node.now) }
   @keep_pulsing(edit node)
 }
 
 // Corrects an owner that still lists visitors who have gone, as it may after a lost message, a
 // takeover or this server's restart.
-fn Desk.withdraw_absent_visitors(self, edit node: Node, fetch: Fetch) {
-  id = fetch.piece.id
-  for visitor, registration in fetch.registered {
+fn Desk.withdraw_absent_visitors(self, edit node: Node, notice: Notice) {
+  :underway(registered) = notice.status else return
+  id = notice.piece.id
+  for visitor, registration in registered {
     if registration.server == node.id and not @searches.has(visitor) {
       node.send(id.owner, @query, :unsubscribe(id, visitor, registration.moves))
     }
@@ -579,7 +586,7 @@ fn Desk.accept_subscription(
     if not visitors.is_empty() {
       node.send(visitors.value_at(0).server, @query, :results(sent.results))
     }
-  } else if @board.get(id)?.status != :canceled {
+  } else if @board.get(id)?.notice.status is not some(:canceled) {
     // The call may have been given up while the subscription was on its way.
     @await_late_reply(edit node, id, visitors)
   }
@@ -592,7 +599,7 @@ fn Desk.use_results(edit self, edit node: Node, results: Results) {
   claim spares(old self, old node, self, node, :everyone)
   claim answers_all(old self, results, node.outbox)
 
-  @note(edit node, Frozen.of(Fetch { piece: results.piece, registered: Map() }), :finished)
+  @note(edit node, Frozen.of(Notice { piece: results.piece, status: :finished }))
   var completed = List<VisitorId>()
   for visitor, edit search in @searches {
     search.fill(results)
@@ -625,7 +632,7 @@ fn Desk.cancel(edit self, edit node: Node, fetch: Fetch) {
   proved require fetch.registered.is_empty()
 
   node.cancel(fetch)
-  @announce(edit node, fetch, :canceled)
+  @announce(edit node, Notice { piece: fetch.piece, status: :canceled })
 }
 
 fn Desk.keep_pulsing(edit self, edit node: Node) {
@@ -655,7 +662,9 @@ fn Desk.pulse(edit self, edit node: Node) {
   claim spares(old self, old node, self, node, :everyone)
 
   @expire_registrations(edit node)
-  for fetch in @fetches.underway.values() { @announce(edit node, fetch, :underway) }
+  for fetch in take @fetches.underway.values() {
+    @announce(edit node, Notice { piece: fetch.piece, status: :underway(fetch.registered) })
+  }
 
   waiters = @waiters()
   for id, visitors in waiters {

@@ -96,7 +96,7 @@ pub spec fn cancels_no_guest(desk: Desk, before: [Action], after: [Action]) -> B
 
 // Whether the desk remembers that the piece was answered or canceled.
 pub spec fn Desk.knows_ended(self, id: PieceId) -> Bool {
-  @sent.has(id) or @board.get(id) is some(sighting) and sighting.status is :canceled
+  @sent.has(id) or @board.get(id) is some(sighting) and sighting.notice.status is :canceled
 }
 
 // Whether each visitor who's new to the piece, or has moved since, was registered as given, if it

@@ -40,7 +40,7 @@ pub spec fn Node.offers_to_all(self, id: PieceId, visitor: VisitorId) -> Bool {
 }
 
 pub fn Node.broadcast(edit self, query: Query, message: Message) {
-  proved require message is :notice(_, _)
+  proved require message is :notice(_)
   claim every peer in 1..=@cluster.servers { peer == @id or @is_sending(peer, query, message) }
 
   for peer in 1..=@cluster.servers {

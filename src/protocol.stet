@@ -1,5 +1,5 @@
 // What servers say to each other, and what they ask of the world around them.
-import ./fetches { Fetch, Registration }
+import ./fetches { Registration }
 import ./schedules { Change, Millis, Piece, PieceId, Query, Request, Results, ServerId, VisitorId }
 import ./search { Entry }
 
@@ -42,13 +42,21 @@ pub fn Cluster.results_limit(self) -> Millis { max(@silence_limit(), 2 * @max_de
 // How long after a call its reply is certainly overdue.
 pub fn Cluster.call_timeout(self) -> Millis { @max_call_time + 2 * @max_delay + 1 }
 
-// An abandoned piece is still needed, but its owner has quit or had no reply from the airline.
-pub type Status = underway | finished | canceled | abandoned
+// A piece that's still needed lists its registered visitors, so that another server can inherit
+// them. An abandoned one's owner has quit, or had no reply from the airline.
+pub type Status =
+  | underway(Map<VisitorId, Registration>)
+  | abandoned(Map<VisitorId, Registration>)
+  | finished
+  | canceled
+
+// What an owner tells every server about its piece.
+pub data Notice { piece: Piece, status: Status }
 
 // Each message can be lost, repeated or overtaken. The large parts are frozen, since they go to
 // many servers.
 pub type Message =
-  | notice(Frozen<Fetch>, Status)
+  | notice(Frozen<Notice>)
   | subscribe(PieceId, Map<VisitorId, Registration>)
   | unsubscribe(PieceId, VisitorId, moves: Int)
   | results(Frozen<Results>)

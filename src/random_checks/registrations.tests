@@ -12,7 +12,8 @@ fn registrations_shown(event: Event) -> (PieceId, Map<VisitorId, Registration>)?
   :deliver(_, :message(_, message)) = event else return none
   match message {
     :subscribe(id, visitors) => (id, visitors)
-    :notice(fetch, _) => (fetch.piece.id, fetch.registered)
+    :notice(notice) if notice.status is :underway(visitors) | :abandoned(visitors) =>
+      (notice.piece.id, visitors)
     else => none
   }
 }
