@@ -10,6 +10,7 @@
 part desk_terms
 
 import ./actions { cancels, cancels_nothing, completes, ends, unsubscribes }
+import ./ended_calls { EndedCalls }
 import ./fetches { Fetch, Fetches, Registration, renewed }
 import ./history { explains, has_arrived, has_received }
 import ./node { Node }
@@ -41,33 +42,27 @@ fn Sighting.is_lost(self, node: Node) -> Bool {
   @notice.status is :canceled | :abandoned(_) or @is_silent(node)
 }
 
-// Results are held a little while, for a subscription that's late or whose reply was lost.
-type Sent { results: Frozen<Results>, until: Millis }
-
-// A call that was given up: where to send its reply, and the last of its visitors' deadlines.
-type Overdue { subscribers: Set<ServerId>, until: Millis }
-
 pub type Desk {
   pub readonly query: Query,
   searches: Map<VisitorId, Search> = Map(),
   needs_turn: List<VisitorId> = [],  // The searches that had gaps, some of which may have ended.
   board: Map<PieceId, Sighting> = Map(),  // Oldest first, so a search joins what ends soonest.
   fetches: Fetches,
-  overdue: Map<PieceId, Overdue> = Map(),
-  sent: Map<PieceId, Sent> = Map(),
+  ended: EndedCalls,
   pub readonly shelf: Shelf,
-  published: Set<PieceId> = Set(),  // So that a duplicated reply is sent on only once.
   booked_turns: Set<Millis> = Set(),
   is_pulsing: Bool = false,
 }
 
-pub fn Desk.new(query: Query) -> Desk { Desk { query, fetches: Fetches.new(), shelf: Shelf.new() } }
+pub fn Desk.new(query: Query) -> Desk {
+  Desk { query, fetches: Fetches.new(), ended: EndedCalls.new(), shelf: Shelf.new() }
+}
 
 // Whether the desk holds nothing that's worth remembering.
 pub fn Desk.is_idle(self) -> Bool {
   @searches.is_empty()
     and @fetches.underway.is_empty()
-    and @overdue.is_empty()
+    and @ended.owed.is_empty()
     and @shelf.days.is_empty()
     and not @is_pulsing
 }
@@ -183,15 +178,13 @@ pub fn Desk.wake(edit self, edit node: Node, timer: Timer) {
     ends(node.outbox, visitor) and not @searches.has(visitor)
   }
 
+  @ended.forget(timer, node.now)
   match timer {
     :turn => @take_turn(edit node)
     :pulse => @pulse(edit node)
     :deadline(visitor) => @end(edit node, visitor, :timed_out)
-    :forget(id) => @forget(id, node.now)
-    :discard(results) => {
-      @shelf.discard(results, node.now, node.cluster.keep)
-      @published.swap_remove(results.piece.id)
-    }
+    :discard(results) => @shelf.discard(results, node.now, node.cluster.keep)
+    :forget(_) => {}
   }
 }
 
@@ -205,7 +198,7 @@ pub fn Desk.finish(edit self, edit node: Node, results: Frozen<Results>) {
   claim retains(old @shelf, @shelf, node.now, node.cluster.keep)
   claim @has_kept(node, results)
   claim every registration: Registration {
-    if registration.server != node.id and owes_reply(old @overdue, results.piece.id, registration) {
+    if registration.server != node.id and (old self).owes(results.piece.id, registration) {
       node.is_sending(registration.server, @query, :results(results))
     }
   }
@@ -219,30 +212,35 @@ pub fn Desk.finish(edit self, edit node: Node, results: Frozen<Results>) {
 
   id = results.piece.id
   var told = Set<ServerId>()
-  if @overdue.swap_remove(id) is some(call) {
-    @share(edit node, results, call.subscribers)
+  if @ended.settle(id) is some(call) {
+    @send_to_subscribers(edit node, results, call.subscribers)
     told.add_all(call.subscribers)
   }
 
   if @fetches.close(id) is some(fetch) {
     subscribers = Set.of(fetch.registered.map((_, registration) => registration.server))
-    @share(edit node, results, subscribers)
+    @send_to_subscribers(edit node, results, subscribers)
     told.add_all(subscribers)
     @announce(edit node, Notice { piece: fetch.piece, status: :finished })
   }
 
-  @publish(edit node, results, told)
+  @send_copies_to_keep(edit node, results, told)
   @keep(edit node, results)
   @use_results(edit node, results)
 }
 
 // Sends a reply that's young enough to keep to the servers that haven't been told of it.
-fn Desk.publish(edit self, edit node: Node, results: Frozen<Results>, told: Set<ServerId>) {
+fn Desk.send_copies_to_keep(
+  edit self,
+  edit node: Node,
+  results: Frozen<Results>,
+  told: Set<ServerId>,
+) {
   proved require has_received(node.history, results)
   claim cancels_nothing(old node.outbox, node.outbox)
 
   if node.now >= results.piece.expiry(node.cluster.keep) { return }
-  if not @published.add(results.piece.id) { return }
+  if not @ended.mark_copied(results.piece.id) { return }
   for server in 1..=node.cluster.servers {
     if server != node.id and not told.has(server) { node.send(server, @query, :results(results)) }
   }
@@ -262,7 +260,14 @@ fn Desk.keep(edit self, edit node: Node, results: Frozen<Results>) {
   node.wake(until, @query, :discard(results))
 }
 
-fn Desk.share(edit self, edit node: Node, results: Frozen<Results>, subscribers: Set<ServerId>) {
+// Sends a reply to the servers whose visitors registered for it, and holds it for any that ask
+// later.
+fn Desk.send_to_subscribers(
+  edit self,
+  edit node: Node,
+  results: Frozen<Results>,
+  subscribers: Set<ServerId>,
+) {
   proved require @is_explained_by(node.history), has_received(node.history, results)
   claim @is_explained_by(node.history)
   claim cancels_nothing(old node.outbox, node.outbox)
@@ -274,7 +279,7 @@ fn Desk.share(edit self, edit node: Node, results: Frozen<Results>, subscribers:
     if server != node.id { node.send(server, @query, :results(results)) }
   }
 
-  @sent[results.piece.id] = Sent { results, until: node.now + node.cluster.results_limit() }
+  @ended.hold(results, until: node.now + node.cluster.results_limit())
 }
 
 pub fn Desk.quit(edit self, edit node: Node) {
@@ -475,7 +480,7 @@ fn Desk.start(
 fn Desk.abandon(edit self, edit node: Node, id: PieceId) {
   claim hands_over(old self, old node, self, node)
   claim if (old @fetches).underway.get(id) is some(given_up) {
-    every _, registration in given_up.registered { owes_reply(@overdue, id, registration) }
+    every _, registration in given_up.registered { @owes(id, registration) }
   }
 
   claim every visitor: VisitorId {
@@ -494,29 +499,13 @@ fn Desk.await_late_reply(
   id: PieceId,
   visitors: Map<VisitorId, Registration>,
 ) {
-  claim every _, registration in visitors { owes_reply(@overdue, id, registration) }
+  claim every _, registration in visitors { @owes(id, registration) }
   claim every piece: PieceId, earlier: Registration {
-    if owes_reply(old @overdue, piece, earlier) { owes_reply(@overdue, piece, earlier) }
+    if (old self).owes(piece, earlier) { @owes(piece, earlier) }
   }
 
-  edit call = @overdue.get_or_insert(id, Overdue { subscribers: Set(), until: node.now })
-  for _, registration in visitors {
-    call.subscribers.add(registration.server)
-    call.until = max(call.until, registration.deadline)
-  }
-
-  node.wake(call.until, @query, :forget(id))
-}
-
-// Stops waiting for a late reply, unless a visitor with a later deadline has registered since.
-fn Desk.forget(edit self, id: PieceId, now: Millis) {
-  claim every piece: PieceId, registration: Registration {
-    if registration.deadline > now and owes_reply(old @overdue, piece, registration) {
-      owes_reply(@overdue, piece, registration)
-    }
-  }
-
-  if @overdue.get(id) is some(call) and call.until <= now { @overdue.swap_remove(id) }
+  until = @ended.owe(id, visitors, node.now)
+  node.wake(until, @query, :forget(id))
 }
 
 fn Desk.announce(edit self, edit node: Node, take notice: Notice) {
@@ -582,9 +571,9 @@ fn Desk.accept_subscription(
 
       @fetches.register(id, visitor, registration)
     }
-  } else if @sent.get(id) is some(sent) {
+  } else if @ended.held.get(id) is some(held) {
     if not visitors.is_empty() {
-      node.send(visitors.value_at(0).server, @query, :results(sent.results))
+      node.send(visitors.value_at(0).server, @query, :results(held.results))
     }
   } else if @board.get(id)?.notice.status is not some(:canceled) {
     // The call may have been given up while the subscription was on its way.
@@ -679,7 +668,6 @@ fn Desk.pulse(edit self, edit node: Node) {
   }
 
   @board.retain((id, sighting) => waiters.has(id) or not sighting.is_silent(node))
-  @sent.retain((_, sent) => node.now <= sent.until)
   @is_pulsing = false
-  if not @board.is_empty() or not @sent.is_empty() { @keep_pulsing(edit node) }
+  if not @board.is_empty() or not @ended.held.is_empty() { @keep_pulsing(edit node) }
 }

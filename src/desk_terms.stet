@@ -6,7 +6,7 @@ pub spec fn Desk.is_explained_by(self, history: [Input]) -> Bool {
   (every visitor, search in @searches {
     search.request.visitor == visitor and explains(history, search)
   })
-    and every _, sent in @sent { has_received(history, sent.results) }
+    and every _, held in @ended.held { has_received(history, held.results) }
     and every _, kept in @shelf.days { has_received(history, kept.results) }
 }
 
@@ -49,20 +49,9 @@ spec fn others_stay_registered(before: Fetches, after: Fetches, leaver: VisitorI
   }
 }
 
-// Whether the reply to a call that was given up is owed to the visitor's server, for as long as the
-// visitor may wait.
-spec fn owes_reply(
-  overdue: Map<PieceId, Overdue>,
-  id: PieceId,
-  registration: Registration,
-) -> Bool {
-  overdue.get(id) is some(call)
-    and call.subscribers.has(registration.server)
-    and call.until >= registration.deadline
-}
-
+// Whether the reply to a call that was given up is owed to the visitor's server.
 pub spec fn Desk.owes(self, id: PieceId, registration: Registration) -> Bool {
-  owes_reply(@overdue, id, registration)
+  @ended.owes(id, registration)
 }
 
 pub spec fn Desk.registration(self, id: PieceId, visitor: VisitorId) -> Registration? {
@@ -96,7 +85,7 @@ pub spec fn cancels_no_guest(desk: Desk, before: [Action], after: [Action]) -> B
 
 // Whether the desk remembers that the piece was answered or canceled.
 pub spec fn Desk.knows_ended(self, id: PieceId) -> Bool {
-  @sent.has(id) or @board.get(id) is some(sighting) and sighting.notice.status is :canceled
+  @ended.held.has(id) or @board.get(id) is some(sighting) and sighting.notice.status is :canceled
 }
 
 // Whether each visitor who's new to the piece, or has moved since, was registered as given, if it
