@@ -42,6 +42,13 @@ fn Sighting.is_lost(self, node: Node) -> Bool {
   @notice.status is :canceled | :abandoned(_) or @is_silent(node)
 }
 
+// Whether a turn that's taken now should deal with the piece's loss. A server leaves a piece that
+// it has just given up to the others, even if a pulse or a notice brings it a second turn at once.
+fn Sighting.is_ready_to_recover(self, node: Node) -> Bool {
+  was_lost_here_just_now = @notice.piece.id.owner == node.id and @heard_at == node.now
+  @is_lost(node) and not was_lost_here_just_now
+}
+
 pub type Desk {
   pub readonly query: Query,
   searches: Map<VisitorId, Search> = Map(),
@@ -396,11 +403,30 @@ fn Desk.take_turn(edit self, edit node: Node) {
   claim @is_explained_by(node.history)
   claim hands_over(old self, old node, self, node)
 
+  @recover_lost_pieces(edit node)
+  @call_for_gaps(edit node)
+
+  // This comes last, so that every other server has a turn to take an overdue piece before this one
+  // tries again. It may be this server's own link to the airline that's broken.
+  @give_up_overdue_calls(edit node)
+  @booked_turns.swap_remove(node.now)
+}
+
+fn Desk.recover_lost_pieces(edit self, edit node: Node) {
+  proved require @is_explained_by(node.history)
+  claim @is_explained_by(node.history)
+  claim hands_over(old self, old node, self, node)
+
   for id, visitors in @waiters() {
-    // A pulse or a notice can bring a second turn in the millisecond that a piece was given up.
-    was_just_given_up = id.owner == node.id and @board[id].heard_at == node.now
-    if @board[id].is_lost(node) and not was_just_given_up { @recover(edit node, id, visitors) }
+    if @board[id].is_ready_to_recover(node) { @recover(edit node, id, visitors) }
   }
+}
+
+// Starts a piece for the dates of each search that it still can't join a piece for.
+fn Desk.call_for_gaps(edit self, edit node: Node) {
+  proved require @is_explained_by(node.history)
+  claim @is_explained_by(node.history)
+  claim hands_over(old self, old node, self, node)
 
   for visitor in replace(edit @needs_turn, []) {
     if not @searches.has(visitor) { continue }
@@ -411,9 +437,11 @@ fn Desk.take_turn(edit self, edit node: Node) {
       @join_known_pieces(edit node, visitor)
     }
   }
+}
 
-  // This comes last, so that every other server has a turn to take an overdue piece before this one
-  // tries again. It may be this server's own link to the airline that's broken.
+fn Desk.give_up_overdue_calls(edit self, edit node: Node) {
+  claim hands_over(old self, old node, self, node)
+
   for id in @fetches.underway.keys() {
     invariant hands_over(old self, old node, self, node)
 
@@ -422,8 +450,6 @@ fn Desk.take_turn(edit self, edit node: Node) {
       @book_turn(edit node, node.now + 1)
     }
   }
-
-  @booked_turns.swap_remove(node.now)
 }
 
 // Returns this server's visitors, by the pieces that they're waiting on.
