@@ -51,13 +51,18 @@ fn is_earlier(a: Scheduled, b: Scheduled) -> Bool {
 // The server is none while it's down.
 type Machine { server: Server?, boot: Int = 0, visitors: Set<VisitorId> = Set() }
 
+// How far a visitor has got.
+type Progress {
+  path: List<ServerId>,  // Their first server, and then those that they've moved to.
+  fresh_since: Millis,   // As they asked, or later if a server on that path knew of a change.
+  answer: Answer? = none,
+}
+
 type World {
   scenario: read Scenario,
   network: Network,
   machines: List<Machine>,
-  answers: List<Answer?>,
-  paths: List<List<ServerId>>,
-  fresh_since: List<Millis>,  // For each visitor, with the changes that their servers knew of.
+  progress: List<Progress>,  // In the order of the scenario's visits.
   calls: Map<PieceId, Call> = Map(),
   changes_at_airline: Changes,
   received_by_airline: Set<PieceId> = Set(),
@@ -89,9 +94,10 @@ fn World.new(scenario: Scenario) -> World {
     machines: List.filled_by(scenario.servers, at => Machine {
       server: Server(at + 1, 0, cluster_of(scenario)),
     }),
-    answers: List.filled(scenario.visits.size, none),
-    paths: scenario.visits.map(visit => [visit.server]),
-    fresh_since: scenario.visits.map(visit => visit.request.fresh_since),
+    progress: scenario.visits.map(visit => Progress {
+      path: [visit.server],
+      fresh_since: visit.request.fresh_since,
+    }),
     changes_at_airline: Changes.new(),
   }
 
@@ -111,9 +117,13 @@ fn World.new(scenario: Scenario) -> World {
 }
 
 fn World.finish(take self) -> Run {
-  var answers = List<Answer>()
-  for answer in take @answers { answers.push(take answer else panic("every search ends")) }
-  Run { answers, paths: take @paths, calls: take @calls }
+  var answers = List<Answer>(), paths = List<List<ServerId>>()
+  for progress in take @progress {
+    answers.push(take progress.answer else panic("every search ends"))
+    paths.push(take progress.path)
+  }
+
+  Run { answers, paths, calls: take @calls }
 }
 
 fn World.schedule(edit self, at: Millis, take event: Event) {
@@ -186,11 +196,11 @@ fn World.arrive(edit self, visitor: VisitorId) {
   // A change that this server knows of goes with the search, since the next may have missed it.
   request = receiver.apply_changes(Request {
     ..@request(visitor),
-    fresh_since: @fresh_since[Int(visitor)],
-    moves: @paths[Int(visitor)].size - 1,
+    fresh_since: @progress[Int(visitor)].fresh_since,
+    moves: @progress[Int(visitor)].path.size - 1,
   })
 
-  @fresh_since[Int(visitor)] = request.fresh_since
+  @progress[Int(visitor)].fresh_since = request.fresh_since
   @machines[id - 1].visitors.add(visitor)
   @deliver(id, :arrive(request))
 }
@@ -206,7 +216,7 @@ fn World.move_or_end(edit self, visitor: VisitorId, outcome: Outcome) {
 fn World.finish_move(edit self, visitor: VisitorId) {
   if @has_ended(visitor) { return }
   id = @scenario.next_server(@last_server(visitor), @now) else return @end(visitor, :server_down)
-  @paths[Int(visitor)].push(id)
+  @progress[Int(visitor)].path.push(id)
 
   // In the deadline's own millisecond, even an answer from kept results would be too late.
   if @now < @request(visitor).deadline { @arrive(visitor) }
@@ -225,10 +235,10 @@ fn World.request(self, visitor: VisitorId) -> read Request {
   @scenario.visits[Int(visitor)].request
 }
 
-fn World.has_ended(self, visitor: VisitorId) -> Bool { @answers[Int(visitor)] is not none }
+fn World.has_ended(self, visitor: VisitorId) -> Bool { @progress[Int(visitor)].answer is not none }
 
 fn World.last_server(self, visitor: VisitorId) -> ServerId {
-  @paths[Int(visitor)].last() else panic("a path begins with the search's own server")
+  @progress[Int(visitor)].path.last() else panic("a path begins with the search's own server")
 }
 
 fn World.deliver(edit self, id: ServerId, input: Input) {
@@ -279,8 +289,8 @@ fn World.end(edit self, visitor: VisitorId, outcome: Outcome) {
 }
 
 fn World.record(edit self, take answer: Answer) {
-  position = Int(answer.visitor)
-  if @answers[position] is not none { panic("a search ends only once") }
-  @machines[@last_server(answer.visitor) - 1].visitors.swap_remove(answer.visitor)
-  @answers[position] = answer
+  visitor = answer.visitor
+  if @has_ended(visitor) { panic("a search ends only once") }
+  @machines[@last_server(visitor) - 1].visitors.swap_remove(visitor)
+  @progress[Int(visitor)].answer = answer
 }
