@@ -98,7 +98,7 @@ pub fn Desk.arrive(edit self, edit node: Node, request: Request) {
   @plan(edit node, request.visitor)
 }
 
-// Ends a search for any reason, unless it has already ended.
+// Answers a search, unless it has already ended.
 pub fn Desk.end(edit self, edit node: Node, visitor: VisitorId, outcome: Outcome) {
   proved require @is_explained_by(node.history)
   claim @is_explained_by(node.history)
@@ -122,11 +122,17 @@ pub fn Desk.end(edit self, edit node: Node, visitor: VisitorId, outcome: Outcome
   }
 
   node.answer(Answer { visitor, outcome, at: node.now, entries })
+  @withdraw(edit node, search)
+}
+
+// Tells the owners of the pieces that a search joined that it's no longer here.
+fn Desk.withdraw(edit self, edit node: Node, search: Search) {
+  Request { visitor, moves, .. } = search.request
   for id in search.joined {
     if id.owner == node.id {
-      @unregister(edit node, id, visitor, search.request.moves)
+      @unregister(edit node, id, visitor, moves)
     } else if @board.get(id) is some(sighting) and sighting.notice.status is :underway(_) {
-      node.send(id.owner, @query, :unsubscribe(id, visitor, search.request.moves))
+      node.send(id.owner, @query, :unsubscribe(id, visitor, moves))
     }
   }
 }
@@ -289,6 +295,7 @@ fn Desk.send_to_subscribers(
   @ended.hold(results, until: node.now + node.cluster.results_limit())
 }
 
+// Withdraws this server's visitors, and hands over the pieces that others still need.
 pub fn Desk.quit(edit self, edit node: Node) {
   proved require @is_explained_by(node.history)
   claim (old node.outbox).is_prefix_of(node.outbox)
@@ -297,7 +304,7 @@ pub fn Desk.quit(edit self, edit node: Node) {
     if (old self).fetches_for_guest(id, visitor) { node.offers_to_all(id, visitor) }
   }
 
-  for visitor in @searches.keys() {
+  for _, search in replace(edit @searches, Map()) {
     invariant (old node.outbox).is_prefix_of(node.outbox)
     invariant cancels_no_guest(old self, old node.outbox, node.outbox)
     invariant every id: PieceId {
@@ -308,7 +315,7 @@ pub fn Desk.quit(edit self, edit node: Node) {
       if (old self).fetches_for_guest(id, guest) { @fetches.is_registered(id, guest) }
     }
 
-    @end(edit node, visitor, :server_quit)
+    @withdraw(edit node, search)
   }
 
   spec ended = node.outbox

@@ -192,7 +192,8 @@ pub fn Server.handle(edit self, now: Millis, input: Input) -> List<Action> {
   @node.take_actions()
 }
 
-// Shuts down in good order, ending its visitors' searches and handing over its pieces.
+// Shuts down in good order, withdrawing its visitors and handing over its pieces. It doesn't answer
+// them, since their searches may go on elsewhere.
 pub fn Server.quit(take self, now: Millis) -> List<Action> {
   claim every action in result { justifies(@node.history, action) }
 

@@ -132,6 +132,15 @@ test "a server that quits hands over at once, and its old notices can't undo tha
   expect calls(second.turn(270)).size == 1
 }
 
+test "a server that quits withdraws its visitors, and leaves their searches open" {
+  var (first, second, _) = one_piece_underway()
+  _ = first.hear(8, second.handle(6, :arrive(request(2, 3, visitor: 2))))
+  _ = first.leave(100, 1)
+  farewell = second.quit(200)
+  expect not farewell.any(action => action is :answer(_))
+  expect has_cancel(first.hear(205, farewell))
+}
+
 test "lost results are sent again, with no new call" {
   var (first, second, piece) = one_piece_underway()
   _ = first.hear(8, second.handle(6, :arrive(request(2, 3, visitor: 2))))

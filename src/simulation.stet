@@ -163,16 +163,11 @@ fn World.step(edit self) -> Bool {
 
 fn World.stop(edit self, outage: Outage) {
   stopping = @machines[outage.server - 1].server.take() else return
-  if not outage.is_crash {
-    var farewell = stopping.quit(@now)
+  if not outage.is_crash { @perform(outage.server, stopping.quit(@now)) }
 
-    // Its visitors' searches aren't over if they can move.
-    if @scenario.move_time is not none { farewell.retain(action => action is not :answer(_)) }
-    @perform(outage.server, farewell)
-  }
-
+  outcome = if outage.is_crash { Outcome.server_crashed } else { Outcome.server_quit }
   stranded = replace(edit @machines[outage.server - 1].visitors, Set())
-  for visitor in stranded.keys().sorted() { @move_or_end(visitor, :server_crashed) }
+  for visitor in stranded.keys().sorted() { @move_or_end(visitor, outcome) }
 }
 
 fn World.restart(edit self, id: ServerId) {
