@@ -10,12 +10,15 @@ pub fn Changes.hear(edit self, change: Change) {
   at = max(at, change.at)
 }
 
+// Returns the earliest start of a call that's fresh enough, and isn't from before a change.
+pub fn Changes.fresh_since(self, request: Request) -> Millis {
+  changed = @latest.get(request.query.route) else return request.fresh_since
+  max(request.fresh_since, changed)
+}
+
 // Makes the calls from before a change too old for a search that's arriving. Nothing is thrown
 // away, so the searches that have already arrived carry on as before.
 pub fn Changes.apply_to(self, take request: Request) -> Request {
-  if @latest.get(request.query.route) is some(at) {
-    request.fresh_since = max(request.fresh_since, at)
-  }
-
+  request.fresh_since = @fresh_since(request)
   request
 }

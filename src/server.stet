@@ -33,11 +33,12 @@ pub fn Server.new(id: ServerId, boot: Int, cluster: Cluster) -> Server {
   Server { node: Node.new(id, boot, cluster), changes: Changes.new() }
 }
 
-// Returns what a search would ask for if it arrived now, given the changes that have been heard.
-pub fn Server.apply_changes(self, take request: Request) -> Request {
-  claim result == after_changes(@node.history, old request)
+// Returns the earliest start of a call that would suit a search if it arrived now, given the
+// changes that have been heard.
+pub fn Server.fresh_since(self, request: Request) -> Millis {
+  claim result == after_changes(@node.history, request).fresh_since
 
-  @changes.apply_to(request)
+  @changes.fresh_since(request)
 }
 
 pub fn Server.handle(edit self, now: Millis, input: Input) -> List<Action> {

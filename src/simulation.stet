@@ -188,14 +188,16 @@ fn World.arrive(edit self, visitor: VisitorId) {
   id = @last_server(visitor)
   receiver = @machines[id - 1].server else return @move_or_end(visitor, :server_down)
 
-  // A change that this server knows of goes with the search, since the next may have missed it.
-  request = receiver.apply_changes(Request {
-    ..@request(visitor),
-    fresh_since: @progress[Int(visitor)].fresh_since,
-    moves: @progress[Int(visitor)].path.size - 1,
-  })
+  edit progress = @progress[Int(visitor)]
+  request = Request {
+    ..@scenario.visits[Int(visitor)].request,
+    fresh_since: progress.fresh_since,
+    moves: progress.path.size - 1,
+  }
 
-  @progress[Int(visitor)].fresh_since = request.fresh_since
+  // The server applies the changes that it knows of. This is for the visitor's next server, which
+  // may have missed them.
+  progress.fresh_since = receiver.fresh_since(request)
   @machines[id - 1].visitors.add(visitor)
   @deliver(id, :arrive(request))
 }
