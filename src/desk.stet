@@ -111,7 +111,7 @@ pub fn Desk.wake(edit self, edit node: Node, timer: Timer) {
     :pulse => @pulse(edit node)
     :deadline(visitor) => @end(edit node, visitor, :timed_out)
     :discard(results) => @shelf.discard(results, node.now, node.cluster.keep)
-    :forget(_) => {}
+    :forget(_) => {}  // This one is only for the ended calls.
   }
 }
 
@@ -138,10 +138,10 @@ pub fn Desk.quit(edit self, edit node: Node) {
     @withdraw(edit node, search)
   }
 
-  spec ended = node.outbox
+  spec withdrawn = node.outbox
   spec left = @fetches
   for at, id in @fetches.underway.keys() {
-    invariant cancels_nothing(ended, node.outbox)
+    invariant cancels_nothing(withdrawn, node.outbox)
     invariant every piece: PieceId, guest: VisitorId {
       if left.is_registered(piece, guest) {
         @fetches.is_registered(piece, guest) or node.offers_to_all(piece, guest)
@@ -158,7 +158,7 @@ pub fn Desk.quit(edit self, edit node: Node) {
   }
 }
 
-// A server starts calls and gives them up only on its turn.
+// A server starts calls, and gives up those that are overdue, only on its turn.
 fn Desk.take_turn(edit self, edit node: Node) {
   proved require @is_explained_by(node.history)
   claim @is_explained_by(node.history)

@@ -109,6 +109,14 @@ pub fn Desk.finish(edit self, edit node: Node, results: Frozen<Results>) {
     @announce(edit node, Notice { piece: fetch.piece, status: :finished })
   }
 
+  // Every subscriber has been sent the reply by now. Saying so here keeps the proof quick.
+  prove if (old @fetches).underway.get(id) is some(answered) {
+    every _, registration in answered.registered {
+      registration.server == node.id
+        or node.is_sending(registration.server, @query, :results(results))
+    }
+  }
+
   @send_copies_to_keep(edit node, results, told)
   @keep(edit node, results)
   @use_results(edit node, results)

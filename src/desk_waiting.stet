@@ -169,6 +169,14 @@ pub fn Desk.end(edit self, edit node: Node, visitor: VisitorId, outcome: Outcome
 
 // Tells the owners of the pieces that a search joined that it's no longer here.
 fn Desk.withdraw(edit self, edit node: Node, search: Search) {
+  claim spares(old self, old node, self, node, :all_but(search.request.visitor))
+  claim others_stay_registered(old @fetches, @fetches, search.request.visitor)
+  claim every other: VisitorId {
+    if other != search.request.visitor {
+      unsubscribes(node.outbox, other) == unsubscribes(old node.outbox, other)
+    }
+  }
+
   Request { visitor, moves, .. } = search.request
   for id in search.joined {
     if id.owner == node.id {
